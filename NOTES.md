@@ -1,0 +1,23 @@
+# Notes
+
+## Open questions
+SPEC.md is silent on these. Each has the answer that the library gives today.
+- **Are defective beans sieved too?** No. They're picked out of the sample first, and only the sound
+  beans are sieved. So a size limit is a share of the sound beans' weight.
+- **Do the beans that are sorted out earn anything?** No. If the station buys them as pasilla,
+  sorting pays somewhat more often than the library says.
+- **Does the total payment allow for the work of sorting?** Yes. The station gives that cost for the
+  lot, and may give 0. It's the same for every plan.
+- **What is a lot with no grade worth?** Nothing. A buyer who takes any coffee can end the standard
+  with a grade that has no limits.
+
+## Rules that must always hold
+1. **Every limit.** My lot gets a grade only if it meets every limit of that grade, and it gets the
+   best such grade.
+2. **Exact fractions.** My defects are never rounded. Three flaws of 1/3 are one defect, and four are
+   more than one.
+3. **Plans work.** If I take out what a plan says, the smaller sample gets the plan's grade or a
+   better one.
+4. **Honest loss.** A plan takes out only what my sample has, and I'm told all the weight that I lose.
+5. **No missed grade.** I get a plan for each better grade, unless no sorting could reach it.
+6. **Sorting pays.** I'm told to sort only if I end up with more money.
