@@ -1,0 +1,154 @@
+// A sample as it lies on the station's table. The defective beans have been picked into a pile for
+// each kind, and the sound ones have been shaken through a stack of sieves.
+
+// These limits are far beyond any real sample, and keep all the arithmetic exact.
+pub const max_milligrams = 100_000_000
+pub const max_count = 100_000
+pub const max_readings = 100
+
+// A screen's number is the width of its holes in 64ths of an inch. The pan at the bottom is 0.
+pub type Screen = Int where 0 <= it <= 64
+pub type Milligrams = Int where 0 <= it <= max_milligrams
+pub type Count = Int where 0 <= it <= max_count
+
+// A share is in hundredths of a percent, so 1150 is 11.5%.
+pub const whole_share = 10_000
+pub type Share = Int where 0 <= it <= whole_share
+
+// The sound beans that stayed on one screen, after passing through the larger ones. The pan is
+// screen 0.
+pub data SieveReading { screen: Int, milligrams: Int }
+
+// The beans that have one kind of defect, and what they weigh together.
+pub data DefectReading { name: Text, count: Int, milligrams: Int }
+
+// Why readings were refused. A number is the position of the reading in its list, from 0.
+pub type BadSample =
+  | bad_moisture
+  | too_many_readings
+  | bad_sieve(Size)
+  | repeated_sieve(Size)
+  | bad_defect(Size)
+  | repeated_defect(Size)
+  | no_sound_beans
+
+pub BadSample is Shown {
+  fn text(self) -> Text {
+    match self {
+      :bad_moisture => "the moisture isn't between 0% and 100%"
+      :too_many_readings => "there are more than {max_readings} readings in a list"
+      :bad_sieve(at) => "sieve reading {at + 1} has an impossible screen or weight"
+      :repeated_sieve(at) => "sieve reading {at + 1} repeats a screen"
+      :bad_defect(at) => "defect reading {at + 1} has an impossible count or weight"
+      :repeated_defect(at) => "defect reading {at + 1} repeats a name"
+      :no_sound_beans => "there are no sound beans on the sieves"
+    }
+  }
+}
+
+// These two are readings that have been checked. The readings themselves have plain Ints, because
+// a number outside its type's range would stop the C program, and a scale can give any number.
+pub data Sieve { screen: Screen, milligrams: Milligrams }
+
+pub data Pile { name: Text, count: Count, milligrams: Milligrams }
+  where is_possible_pile(count, milligrams)
+
+// Beans that weighed nothing would make sorting look free.
+fn is_possible_pile(count: Int, milligrams: Int) -> Bool {
+  if count == 0 { milligrams == 0 } else { milligrams >= count }
+}
+
+// A sample whose readings have been checked. It can be graded by any number of standards.
+pub type Sample {
+  pub readonly moisture: Share,
+  pub readonly sieves: List<Sieve>,
+  pub readonly piles: List<Pile>,
+} where sieves.size <= max_readings and piles.size <= max_readings
+  claim is_stacked(@sieves)
+  claim @sieves.sum(sieve => sieve.milligrams) > 0
+
+// The largest screen comes first.
+pub spec fn is_stacked(sieves: [Sieve]) -> Bool {
+  every i in 0..sieves.size {
+    every j in 0..i { sieves[j].screen >= sieves[i].screen }
+  }
+}
+
+// Checks the station's readings, which may come in any order. `moisture` is in hundredths of a
+// percent. Each bean belongs to one reading, and a kind of defect that wasn't found can be left
+// out.
+export fn Sample.new(moisture: Int, sieves: [SieveReading], defects: [DefectReading]) -> Sample
+    fails BadSample {
+  // The sample is just what was read.
+  claim if succeeds {
+    result.moisture == moisture
+      and is_permutation(result.sieves, check_sieves(sieves))
+      and result.piles == check_defects(defects)
+  }
+
+  share = Share.of(moisture) else fail :bad_moisture
+  if sieves.size > max_readings or defects.size > max_readings { fail :too_many_readings }
+
+  stack = check_sieves(sieves).sorted_by(sieve => -sieve.screen)
+  piles = check_defects(defects)
+  if stack.sum(sieve => sieve.milligrams) == 0 { fail :no_sound_beans }
+  Sample { moisture: share, sieves: stack, piles }
+}
+
+fn check_sieves(readings: [SieveReading]) -> List<Sieve> fails BadSample {
+  claim if succeeds {
+    result.size == readings.size and every at, sieve in result {
+      sieve.screen == readings[at].screen and sieve.milligrams == readings[at].milligrams
+    }
+  }
+
+  var sieves = List<Sieve>()
+  for at, reading in readings {
+    screen = Screen.of(reading.screen) else fail :bad_sieve(at)
+    milligrams = Milligrams.of(reading.milligrams) else fail :bad_sieve(at)
+    if sieves.any(sieve => sieve.screen == screen) { fail :repeated_sieve(at) }
+    sieves.push(Sieve { screen, milligrams })
+  }
+
+  sieves
+}
+
+fn check_defects(readings: [DefectReading]) -> List<Pile> fails BadSample {
+  claim if succeeds {
+    result.size == readings.size and every at, pile in result {
+      readings[at]
+        == DefectReading { name: pile.name, count: pile.count, milligrams: pile.milligrams }
+    }
+  }
+
+  var piles = List<Pile>()
+  for at, reading in readings {
+    count = Count.of(reading.count) else fail :bad_defect(at)
+    milligrams = Milligrams.of(reading.milligrams) else fail :bad_defect(at)
+    if not is_possible_pile(count, milligrams) { fail :bad_defect(at) }
+    if piles.any(pile => pile.name == reading.name) { fail :repeated_defect(at) }
+    piles.push(Pile { name: reading.name, count, milligrams })
+  }
+
+  piles
+}
+
+// Returns the weight of the whole sample, with its defective beans.
+export fn Sample.milligrams(self) -> Int {
+  claim 0 < result <= 2 * max_readings * max_milligrams
+
+  @sound_milligrams() + @piles.sum(pile => pile.milligrams)
+}
+
+pub fn Sample.sound_milligrams(self) -> Int {
+  claim 0 < result <= max_readings * max_milligrams
+
+  @sieves.sum(sieve => sieve.milligrams)
+}
+
+// Returns the weight of the sound beans that are too large to pass through a screen.
+pub fn Sample.milligrams_held_by(self, screen: Screen) -> Int {
+  claim 0 <= result <= @sound_milligrams()
+
+  @sieves.sum(sieve => if sieve.screen >= screen { sieve.milligrams } else { 0 })
+}

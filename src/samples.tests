@@ -1,0 +1,34 @@
+import ./fixtures { sample_of }
+
+test "readings are weighed up, whatever their order" {
+  sample = sample_of([(14, 30_000), (0, 2_000), (17, 300_000)], [("black", 3, 400), ("sour", 0, 0)])
+  expect sample.sieves.map(sieve => sieve.screen) == [17, 14, 0]
+  expect sample.milligrams() == 332_400 and sample.sound_milligrams() == 332_000
+  expect sample.milligrams_held_by(14) == 330_000 and sample.milligrams_held_by(18) == 0
+}
+
+test "an impossible moisture is refused" {
+  expect sample_of([(17, 1)], [], each(-1, 10_001)) fails :bad_moisture
+}
+
+test "an impossible sieve reading is refused" {
+  reading = each((-1, 5), (65, 5), (14, -1), (14, 100_000_001))
+  expect sample_of([(17, 1), reading], []) fails :bad_sieve(1)
+}
+
+test "an impossible defect reading is refused" {
+  (count, milligrams) = each((-1, 5), (100_001, 200_000), (1, -1), (0, 150), (3, 0), (3, 2))
+  expect sample_of([(17, 1)], [("black", count, milligrams)]) fails :bad_defect(0)
+}
+
+test "a reading that's entered twice is refused" {
+  expect sample_of([(17, 1), (14, 1), (17, 1)], []) fails :repeated_sieve(2)
+  expect sample_of([(17, 1)], [("sour", 1, 9), ("sour", 1, 9)]) fails :repeated_defect(1)
+}
+
+test "a sample needs some sound beans" {
+  expect sample_of([], []) fails :no_sound_beans
+  expect sample_of([(17, 0)], [("black", 1, 150)]) fails :no_sound_beans
+}
+
+expect sample_of(List.filled(101, (17, 1)), []) fails :too_many_readings
