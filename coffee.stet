@@ -1,8 +1,10 @@
 // Grades a coffee sample by a buyer's standard, and works out whether sorting the lot would pay.
 // C can call each `export fn` here and in the modules under src/.
+import ./src/defects
 import ./src/samples
 
 // A panic would end the station's program.
 must not panic
 
 export const max_readings = samples.max_readings
+export const max_denominator = defects.max_denominator

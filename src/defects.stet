@@ -1,0 +1,84 @@
+// A buyer's table of defects, which says how much of a full defect each flawed bean counts for.
+//
+// Nothing here is rounded. A table splits a full defect into enough equal *parts* that every kind
+// of bean counts for a whole number of them: 15, if it has both thirds and fifths.
+import ./samples { Pile, Sample, max_count, max_readings }
+
+// With these limits, the parts in any sample fit in 64 bits.
+pub const max_numerator = 100_000
+pub const max_denominator = 1_000_000
+pub const max_parts_each = max_numerator * max_denominator
+
+pub type Numerator = Int where 0 <= it <= max_numerator
+pub type Denominator = Int where 1 <= it <= max_denominator
+
+// A number of full defects, as a standard writes it.
+pub data Fraction { numerator: Numerator, denominator: Denominator }
+
+// An exact number of full defects, in its lowest terms.
+pub data FullDefects { numerator: Int, denominator: Int }
+
+// A kind of defect. One such bean counts for `worth` full defects.
+pub data Kind { worth: Fraction, group: Text? = none }
+
+// The defects that a limit counts: all of them, or the kind or the group that has this name.
+pub type Scope = all_kinds | named(Text)
+
+pub type Table { pub readonly kinds: Map<Text, Kind>, pub readonly parts_per_defect: Denominator }
+  claim every _, kind in @kinds { @parts_per_defect % kind.worth.denominator == 0 }
+
+pub fn Table.new() -> Table { Table { kinds: Map(), parts_per_defect: 1 } }
+
+// Returns false, and changes nothing, if the fractions' common denominator would be too large.
+pub fn Table.add(edit self, name: Str, take kind: Kind) -> Bool {
+  claim if result { @kinds.get(name) == old kind } else { identical(self, old self) }
+
+  denominator = kind.worth.denominator
+  factor = denominator / denominator.gcd(@parts_per_defect)
+  @parts_per_defect = Denominator.of(@parts_per_defect * factor) else return false
+  @kinds[name] = kind
+  true
+}
+
+pub fn Table.has_group(self, name: Str) -> Bool { @kinds.any((_, kind) => kind.group == name) }
+
+// Returns the parts that one bean of this kind counts for, which is 0 if it's outside the scope.
+pub fn Table.parts_each(self, name: Str, scope: Scope) -> Int {
+  claim 0 <= result <= max_parts_each
+
+  // **Exact fractions.** The parts are just the fraction that the buyer wrote.
+  claim if @kinds.get(name) is some(kind)
+      and (scope is :all_kinds
+        or (scope is :named(wanted) and (name == wanted or kind.group == wanted))) {
+    result * kind.worth.denominator == kind.worth.numerator * @parts_per_defect
+  } else {
+    result == 0
+  }
+
+  kind = @kinds.get(name) else return 0
+  if not scope.covers(name, kind) { return 0 }
+  kind.worth.numerator * (@parts_per_defect / kind.worth.denominator)
+}
+
+fn Scope.covers(self, name: Str, kind: Kind) -> Bool {
+  match self {
+    :all_kinds => true
+    :named(wanted) => name == wanted or kind.group == wanted
+  }
+}
+
+pub fn Table.parts_in(self, sample: Sample, scope: Scope) -> Int {
+  claim 0 <= result <= max_readings * max_count * max_parts_each
+
+  sample.piles.sum(pile => pile.count * @parts_each(pile.name, scope))
+}
+
+pub fn Table.full_defects_in(self, sample: Sample) -> FullDefects {
+  // **Exact fractions.**
+  claim result.denominator > 0
+  claim result.numerator * @parts_per_defect == @parts_in(sample, :all_kinds) * result.denominator
+
+  parts = @parts_in(sample, :all_kinds)
+  common = parts.gcd(@parts_per_defect)
+  FullDefects { numerator: parts / common, denominator: @parts_per_defect / common }
+}
