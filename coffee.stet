@@ -2,9 +2,11 @@
 // C can call each `export fn` here and in the modules under src/.
 import ./src/defects
 import ./src/samples
+import ./src/standards
 
 // A panic would end the station's program.
 must not panic
 
 export const max_readings = samples.max_readings
 export const max_denominator = defects.max_denominator
+export const max_price = standards.max_price

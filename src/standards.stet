@@ -1,0 +1,150 @@
+// A buyer's standard once it's compiled, and the rule that gives a sample its grade.
+import ./defects { Fraction, Scope, Table }
+import ./samples { Sample, Screen, Share, Sieve, whole_share }
+
+pub const max_price = 1_000_000_000
+pub const max_basis_grams = 100_000
+
+pub type PesosPerKg = Int where 0 <= it <= max_price
+pub type BasisGrams = Int where 1 <= it <= max_basis_grams
+
+// Both ends are allowed.
+pub data MoistureRange { driest: Share, wettest: Share }
+
+// This share of the sound beans' weight has to be too large to pass through the screen.
+pub data SizeLimit { screen: Screen, least_held: Share }
+
+// A sample may have this many full defects for each `per_grams` of its whole weight.
+pub data DefectLimit { scope: Scope, most: Fraction, per_grams: BasisGrams }
+
+pub data Grade {
+  name: Text,
+  price: PesosPerKg,
+  moisture: MoistureRange? = none,
+  size_limits: List<SizeLimit> = [],
+  defect_limits: List<DefectLimit> = [],
+}
+
+// A buyer's compiled standard. Grading never changes it.
+pub type Standard {
+  pub readonly defects: Table,
+  // The best comes first. A grade's position here is its *rank*.
+  pub readonly grades: List<Grade>,
+}
+
+pub fn Standard.new(take defects: Table, take grades: List<Grade>) -> Standard {
+  Standard { defects, grades }
+}
+
+// What it means to meet every limit of a grade. The claims use this, and the code doesn't.
+pub spec fn satisfies(sample: Sample, grade: Grade, defects: Table) -> Bool {
+  satisfies_moisture(sample.moisture, grade)
+    and (every limit in grade.size_limits { satisfies_size(sample.sieves, limit) })
+    and (every limit in grade.defect_limits { satisfies_defects(sample, limit, defects) })
+}
+
+pub spec fn satisfies_moisture(moisture: Int, grade: Grade) -> Bool {
+  if grade.moisture is some(range) { range.driest <= moisture <= range.wettest } else { true }
+}
+
+pub spec fn satisfies_size(sieves: [Sieve], limit: SizeLimit) -> Bool {
+  held_weight(sieves, limit.screen) * 10_000 >= limit.least_held * sound_weight(sieves)
+}
+
+pub spec fn satisfies_defects(sample: Sample, limit: DefectLimit, defects: Table) -> Bool {
+  parts = sample.piles.sum(pile => pile.count * defects.parts_each(pile.name, limit.scope))
+  milligrams = sound_weight(sample.sieves) + sample.piles.sum(pile => pile.milligrams)
+
+  // This is (parts / parts_per_defect) / milligrams <= most / (per_grams * 1000), multiplied out.
+  parts * limit.per_grams * 1000 * limit.most.denominator
+    <= limit.most.numerator * defects.parts_per_defect * milligrams
+}
+
+pub spec fn sound_weight(sieves: [Sieve]) -> Int { sieves.sum(sieve => sieve.milligrams) }
+
+pub spec fn held_weight(sieves: [Sieve], screen: Int) -> Int {
+  sieves.sum(sieve => if sieve.screen >= screen { sieve.milligrams } else { 0 })
+}
+
+// Returns the rank of the best grade that the sample meets.
+pub fn Standard.rank_of(self, sample: Sample) -> Size? {
+  // **Every limit.** The sample meets its grade, and no better one.
+  claim if result is some(rank) {
+    rank < @grades.size and satisfies(sample, @grades[rank], @defects)
+  }
+
+  claim every better in 0..(result else @grades.size) {
+    not satisfies(sample, @grades[better], @defects)
+  }
+
+  @grades.find_where(grade => grade.admits(sample, @defects))
+}
+
+fn Grade.admits(self, sample: Sample, defects: Table) -> Bool {
+  claim result == satisfies(sample, self, defects)
+
+  not @is_too_dry(sample)
+    and not @is_too_wet(sample)
+    and @size_limits.all(limit => limit.admits(sample))
+    and @defect_limits.all(limit => limit.excess_parts(sample, defects) == 0)
+}
+
+pub fn Grade.is_too_dry(self, sample: Sample) -> Bool {
+  @moisture is some(range) and sample.moisture < range.driest
+}
+
+pub fn Grade.is_too_wet(self, sample: Sample) -> Bool {
+  @moisture is some(range) and sample.moisture > range.wettest
+}
+
+fn SizeLimit.admits(self, sample: Sample) -> Bool {
+  claim result == satisfies_size(sample.sieves, self)
+
+  sample.milligrams_held_by(@screen) * whole_share >= @least_held * sample.sound_milligrams()
+}
+
+// Returns how many parts the sample has beyond what this limit allows at its weight, or else 0.
+pub fn DefectLimit.excess_parts(self, sample: Sample, defects: Table) -> Int {
+  claim 0 <= result <= defects.parts_in(sample, @scope)
+  claim (result == 0) == satisfies_defects(sample, self, defects)
+
+  // A sample's parts are a whole number, so rounding the allowance down changes no verdict.
+  allowed = i128(@most.numerator * defects.parts_per_defect) * sample.milligrams()
+    / (@per_grams * 1000 * @most.denominator)
+  parts = defects.parts_in(sample, @scope)
+  if parts > allowed { Int(parts - allowed) } else { 0 }
+}
+
+// Why a sample can't be graded by a standard.
+pub type Mismatch =
+  // Leaving out a defect with a misspelled name would raise the grade.
+  | unknown_defect(Text)
+  // Without this screen, nobody knows how many of the beans it would hold.
+  | missing_screen(Int)
+
+pub fn Standard.find_mismatch(self, sample: Sample) -> Mismatch? {
+  claim (result is none) == is_gradable(sample, self)
+
+  if sample.piles.first_where(pile => not @defects.kinds.has(pile.name)) is some(unknown) {
+    return :unknown_defect(unknown.name)
+  }
+
+  for grade in @grades {
+    for limit in grade.size_limits {
+      if not sample.sieves.any(sieve => sieve.screen == limit.screen) {
+        return :missing_screen(limit.screen)
+      }
+    }
+  }
+
+  none
+}
+
+pub spec fn is_gradable(sample: Sample, standard: Standard) -> Bool {
+  (every pile in sample.piles { standard.defects.kinds.has(pile.name) })
+    and every grade in standard.grades {
+      every limit in grade.size_limits {
+        any sieve in sample.sieves { sieve.screen == limit.screen }
+      }
+    }
+}
