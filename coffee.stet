@@ -1,5 +1,6 @@
 // Grades a coffee sample by a buyer's standard, and works out whether sorting the lot would pay.
 // C can call each `export fn` here and in the modules under src/.
+import ./src/compiler
 import ./src/defects
 import ./src/samples
 import ./src/standards

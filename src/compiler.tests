@@ -1,0 +1,100 @@
+fn fraction(numerator: Int, denominator: Int) -> Fraction { Fraction { numerator, denominator } }
+
+test "every sort of line is compiled" {
+  standard = compile("""
+    # A comment
+    defect black counts 1 in primary
+    defect broken counts 2/10  # and another
+
+    grade Excelso Nariño pays 24500 per kg
+      moisture 10% to 12.5%
+      at least 95% on screen 17
+      at most 1.05% under screen 14
+      at most 2.5 defects per 350 g
+      at most 1 primary defect per 500 g
+      at most 10/3 broken defects per 100 g
+    grade Pasilla pays 9000 per kg
+    """)
+
+  expect standard.defects.kinds == Map.of_pairs([
+    ("black", Kind { worth: fraction(1, 1), group: "primary" }),
+    ("broken", Kind { worth: fraction(1, 5) }),
+  ])
+
+  excelso = Grade {
+    name: "Excelso Nariño",
+    price: 24_500,
+    moisture: MoistureRange { driest: 1000, wettest: 1250 },
+    size_limits: [
+      SizeLimit { screen: 17, least_held: 9500 },
+      SizeLimit { screen: 14, least_held: 9895 },
+    ],
+    defect_limits: [
+      DefectLimit { scope: :all_kinds, most: fraction(5, 2), per_grams: 350 },
+      DefectLimit { scope: :named("primary"), most: fraction(1, 1), per_grams: 500 },
+      DefectLimit { scope: :named("broken"), most: fraction(10, 3), per_grams: 100 },
+    ],
+  }
+
+  expect standard.grades == [excelso, Grade { name: "Pasilla", price: 9000 }]
+}
+
+test "a file from a Windows editor is accepted" {
+  standard = compile("\u{feff}grade A pays 5 per kg\r\n\tmoisture 1% to 2%\r\n")
+  expect standard.grades[0].moisture == MoistureRange { driest: 100, wettest: 200 }
+}
+
+// Returns the message for a line that comes after three good ones.
+fn mistake_in(line: Str) -> Text {
+  start = "defect black counts 1/11 in primary\ngrade A pays 100 per kg\nmoisture 1% to 2%\n"
+  _ = compile(start + line) catch bad {
+    expect bad.line == 4
+    return bad.message
+  }
+
+  "accepted"
+}
+
+test mistake_in {
+  "defect black counts 1"            => "'black' is already declared"
+  "defect primary counts 1"          => "'primary' is already declared"
+  "defect sour counts 1 in black"    => "'black' is a defect, so it can't be a group"
+  "defect sour counts 1 in sour"     => "'sour' is a defect, so it can't be a group"
+  "defect sour counts 1/99991"       => "the defects' common denominator is over 1000000"
+  "grade A pays 90 per kg"           => "there's already a grade named 'A'"
+  "grade B pays 101 per kg"          => "grades go from best to worst, but this pays more than 'A'"
+  "grade B pays 100 per kg"          => "accepted"
+  "grade B pays 24.000 per kg"       => "'24.000' isn't a whole number from 0 to 1000000000"
+  "grade pays 90 per kg"             => "expected a line like 'grade Supremo pays 24000 per kg'"
+  "moisture 12% to 10%"              => "the lower moisture has to come first"
+  "moisture 10% to 12%"              => "this grade already has a moisture range"
+  "at least 100.01% on screen 17"    => "'100.01%' isn't a percentage from 0% to 100.00%"
+  "at least 95 on screen 17"         => "'95' isn't a percentage from 0% to 100.00%"
+  "at least 95% on screen 0"         => "'0' isn't a whole number from 1 to 64"
+  "at most 1 defect per 0 g"         => "'0' isn't a whole number from 1 to 100000"
+  "at most 2 sour defects per 350 g" => "no defect or group above is named 'sour'"
+  "price 5"                          => "expected 'defect', 'grade', 'moisture', 'at least' or 'at most'"
+}
+
+test "a number that could be misread is refused" {
+  word =
+    each("", "-1", "+1", "1/0", "0/0", "1/", "/2", "1/2/3", "1.", "1.000", "1,5", "1e2", "100001")
+  expect parse_fraction(word) is none
+}
+
+test "a standard needs a grade above its limits" {
+  expect compile("") fails BadStandard { message: "the standard has no grades", .. }
+
+  limit = each("moisture 1% to 2%", "at least 5% on screen 14", "at most 2 defects per 9 g")
+  expect compile(limit) fails BadStandard {
+    line: 1,
+    message: "a limit has to come below its grade",
+  }
+}
+
+test "a file in Latin-1 is refused at its first accent" {
+  expect compile(concat(["\ngrade Nari", [0xf1], "o pays 5 per kg"])) fails BadStandard {
+    line: 2,
+    message: "this line isn't UTF-8",
+  }
+}
