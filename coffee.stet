@@ -3,6 +3,7 @@
 import ./src/compiler
 import ./src/defects
 import ./src/samples
+import ./src/sieving
 import ./src/standards
 
 // A panic would end the station's program.

@@ -65,13 +65,24 @@ pub type Sample {
   pub readonly piles: List<Pile>,
 } where sieves.size <= max_readings and piles.size <= max_readings
   claim is_stacked(@sieves)
-  claim @sieves.sum(sieve => sieve.milligrams) > 0
+  claim sound_weight(@sieves) > 0
 
 // The largest screen comes first.
 pub spec fn is_stacked(sieves: [Sieve]) -> Bool {
   every i in 0..sieves.size {
     every j in 0..i { sieves[j].screen >= sieves[i].screen }
   }
+}
+
+// The weights that the claims speak of.
+pub spec fn sound_weight(sieves: [Sieve]) -> Int { sieves.sum(sieve => sieve.milligrams) }
+
+pub spec fn held_weight(sieves: [Sieve], screen: Int) -> Int {
+  sieves.sum(sieve => if sieve.screen >= screen { sieve.milligrams } else { 0 })
+}
+
+pub spec fn whole_weight(sample: Sample) -> Int {
+  sound_weight(sample.sieves) + sample.piles.sum(pile => pile.milligrams)
 }
 
 // Checks the station's readings, which may come in any order. `moisture` is in hundredths of a
@@ -135,20 +146,70 @@ fn check_defects(readings: [DefectReading]) -> List<Pile> fails BadSample {
 
 // Returns the weight of the whole sample, with its defective beans.
 export fn Sample.milligrams(self) -> Int {
-  claim 0 < result <= 2 * max_readings * max_milligrams
+  claim result == whole_weight(self) and 0 < result <= 2 * max_readings * max_milligrams
 
   @sound_milligrams() + @piles.sum(pile => pile.milligrams)
 }
 
 pub fn Sample.sound_milligrams(self) -> Int {
-  claim 0 < result <= max_readings * max_milligrams
+  claim result == sound_weight(@sieves) and 0 < result <= max_readings * max_milligrams
 
   @sieves.sum(sieve => sieve.milligrams)
 }
 
 // Returns the weight of the sound beans that are too large to pass through a screen.
 pub fn Sample.milligrams_held_by(self, screen: Screen) -> Int {
-  claim 0 <= result <= @sound_milligrams()
+  claim result == held_weight(@sieves, screen) and 0 <= result <= @sound_milligrams()
 
   @sieves.sum(sieve => if sieve.screen >= screen { sieve.milligrams } else { 0 })
+}
+
+// The screens are the same, and none holds more than it did.
+pub spec fn is_sieved_from(kept: [Sieve], sieves: [Sieve]) -> Bool {
+  kept.size == sieves.size and every at in 0..sieves.size {
+    kept[at].screen == sieves[at].screen and kept[at].milligrams <= sieves[at].milligrams
+  }
+}
+
+// Returns the sample with only this weight of its sound beans, after the smallest are taken out.
+pub fn Sample.keeping_largest(self, milligrams: Int) -> Sample {
+  require 0 < milligrams <= @sound_milligrams()
+
+  claim result.moisture == @moisture and result.piles == @piles
+  claim is_sieved_from(result.sieves, @sieves)
+  claim sound_weight(result.sieves) == milligrams
+  claim every screen: Int {
+    held_weight(result.sieves, screen) == min(held_weight(@sieves, screen), milligrams)
+  }
+
+  var kept = List<Sieve>(), room = milligrams
+  for at, sieve in @sieves {
+    invariant is_sieved_from(kept, @sieves[..at])
+    invariant sound_weight(kept) == min(sound_weight(@sieves[..at]), milligrams)
+    invariant room == milligrams - sound_weight(kept)
+    invariant every screen: Int {
+      held_weight(kept, screen) == min(held_weight(@sieves[..at], screen), milligrams)
+    }
+
+    // A screen that holds these beans also holds all that came before them.
+    prove every screen: Int {
+      if screen <= sieve.screen {
+        held_weight(@sieves[..at], screen) == sound_weight(@sieves[..at])
+      }
+    }
+
+    staying = min(sieve.milligrams, room)
+    kept.push(Sieve { screen: sieve.screen, milligrams: staying })
+    room -= staying
+  }
+
+  Sample { ..self, sieves: kept }
+}
+
+proof fn sieving_adds_no_weight(kept: [Sieve], sieves: [Sieve]) {
+  about is_sieved_from(kept, sieves)
+  claim if is_sieved_from(kept, sieves) {
+    sound_weight(kept) <= sound_weight(sieves)
+      and every screen: Int { held_weight(kept, screen) <= held_weight(sieves, screen) }
+  }
 }

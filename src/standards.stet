@@ -1,6 +1,8 @@
 // A buyer's standard once it's compiled, and the rule that gives a sample its grade.
 import ./defects { Fraction, Scope, Table }
-import ./samples { Sample, Screen, Share, Sieve, whole_share }
+import ./samples {
+  Sample, Screen, Share, Sieve, held_weight, sound_weight, whole_share, whole_weight,
+}
 
 pub const max_price = 1_000_000_000
 pub const max_basis_grams = 100_000
@@ -53,17 +55,11 @@ pub spec fn satisfies_size(sieves: [Sieve], limit: SizeLimit) -> Bool {
 
 pub spec fn satisfies_defects(sample: Sample, limit: DefectLimit, defects: Table) -> Bool {
   parts = sample.piles.sum(pile => pile.count * defects.parts_each(pile.name, limit.scope))
-  milligrams = sound_weight(sample.sieves) + sample.piles.sum(pile => pile.milligrams)
+  milligrams = whole_weight(sample)
 
   // This is (parts / parts_per_defect) / milligrams <= most / (per_grams * 1000), multiplied out.
   parts * limit.per_grams * 1000 * limit.most.denominator
     <= limit.most.numerator * defects.parts_per_defect * milligrams
-}
-
-pub spec fn sound_weight(sieves: [Sieve]) -> Int { sieves.sum(sieve => sieve.milligrams) }
-
-pub spec fn held_weight(sieves: [Sieve], screen: Int) -> Int {
-  sieves.sum(sieve => if sieve.screen >= screen { sieve.milligrams } else { 0 })
 }
 
 // Returns the rank of the best grade that the sample meets.

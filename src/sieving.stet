@@ -1,0 +1,55 @@
+// Works out how much of the smallest beans to sieve out, to meet a grade's size limits.
+import ./samples { Sample, Sieve, held_weight, is_sieved_from, sound_weight, whole_share }
+import ./standards { SizeLimit, satisfies_size }
+
+// Sieving could leave `kept`, which still has some beans and meets every limit.
+pub spec fn is_good_sieving(kept: [Sieve], sieves: [Sieve], limits: [SizeLimit]) -> Bool {
+  is_sieved_from(kept, sieves)
+    and sound_weight(kept) > 0
+    and every limit in limits { satisfies_size(kept, limit) }
+}
+
+// Returns what's left of the sample, or none if it has no beans that are large enough.
+pub fn sieve(sample: Sample, limits: [SizeLimit]) -> Sample? {
+  claim if result is some(left) {
+    is_good_sieving(left.sieves, sample.sieves, limits)
+      and left.moisture == sample.moisture
+      and left.piles == sample.piles
+  }
+
+  // **No missed grade.** If any sieving would do, this finds one that keeps at least as much.
+  claim every other: [Sieve] {
+    if is_good_sieving(other, sample.sieves, limits) {
+      result is some(left) and sound_weight(other) <= sound_weight(left.sieves)
+    }
+  }
+
+  most = most_that_can_stay(sample, limits)
+  if most == 0 { none } else { sample.keeping_largest(most) }
+}
+
+// If the beans that a screen holds have to be 80% of what stays, at most 1/0.8 of their weight can.
+fn most_that_can_stay(sample: Sample, limits: [SizeLimit]) -> Int {
+  claim is_most_that_can_stay(result, sample.sieves, limits)
+
+  var most = sample.sound_milligrams()
+  for at, limit in limits {
+    invariant is_most_that_can_stay(most, sample.sieves, limits[..at])
+
+    if limit.least_held > 0 {
+      most = min(most, sample.milligrams_held_by(limit.screen) * whole_share / limit.least_held)
+    }
+  }
+
+  most
+}
+
+spec fn is_most_that_can_stay(most: Int, sieves: [Sieve], limits: [SizeLimit]) -> Bool {
+  0 <= most <= sound_weight(sieves)
+    and (every limit in limits {
+      limit.least_held * most <= held_weight(sieves, limit.screen) * 10_000
+    })
+    and every other: [Sieve] {
+      if is_good_sieving(other, sieves, limits) { sound_weight(other) <= most }
+    }
+}
