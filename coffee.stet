@@ -2,6 +2,7 @@
 // C can call each `export fn` here and in the modules under src/.
 import ./src/compiler
 import ./src/defects
+import ./src/picking
 import ./src/samples
 import ./src/sieving
 import ./src/standards

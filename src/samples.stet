@@ -213,3 +213,35 @@ proof fn sieving_adds_no_weight(kept: [Sieve], sieves: [Sieve]) {
       and every screen: Int { held_weight(kept, screen) <= held_weight(sieves, screen) }
   }
 }
+
+// The piles are the same, none has more beans than it did, and each has lost weight in proportion.
+pub spec fn is_picked_from(kept: [Pile], piles: [Pile]) -> Bool {
+  kept.size == piles.size and every at in 0..piles.size { is_part_of(kept[at], piles[at]) }
+}
+
+pub spec fn is_part_of(kept: Pile, pile: Pile) -> Bool {
+  kept.name == pile.name
+    and kept.count <= pile.count
+    and kept.milligrams <= pile.milligrams
+    and (pile.count == 0 or kept.milligrams == pile.milligrams * kept.count / pile.count)
+}
+
+// Returns this many of the pile's beans, each of which is taken to have the average weight.
+pub fn Pile.keeping(self, count: Count) -> Pile {
+  require count <= @count
+
+  claim result.count == count and is_part_of(result, self)
+
+  milligrams = if count == 0 { 0 } else { @milligrams * count / @count }
+  Pile { name: @name, count, milligrams }
+}
+
+pub fn Sample.with_pile(take self, at: Size, take pile: Pile) -> Sample {
+  require at < @piles.size
+
+  claim result.moisture == old @moisture and result.sieves == old @sieves
+  claim result.piles == (old @piles).with_item_at(at, old pile)
+
+  @piles[at] = pile
+  self
+}

@@ -1,0 +1,180 @@
+// Works out which defective beans to pick out, to meet a grade's defect limits.
+//
+// Each bean that goes makes the sample lighter, so that it's allowed fewer defects. The limits are
+// therefore always tried on the sample that's left.
+//
+// Finding the lightest choice of all is a knapsack problem. This takes the beans that shed the most
+// defects for their weight, and then puts back any that turn out not to have been needed.
+import ./defects { Scope, Table }
+import ./samples { Pile, Sample, is_picked_from, max_count }
+import ./standards { DefectLimit, satisfies_defects }
+
+// Returns what's left of the sample. There's always a way, since every defective bean could go.
+pub fn pick(sample: Sample, limits: [DefectLimit], defects: Table) -> Sample {
+  claim is_picking_of(result, sample)
+  claim every limit in limits { satisfies_defects(result, limit, defects) }
+  claim has_none_to_spare(1, result, sample, limits, defects)
+
+  put_back_spare_beans(pick_enough(sample, limits, defects), sample, limits, defects)
+}
+
+pub spec fn is_picking_of(left: Sample, sample: Sample) -> Bool {
+  left.moisture == sample.moisture
+    and left.sieves == sample.sieves
+    and is_picked_from(left.piles, sample.piles)
+}
+
+// Putting back this many beans of any one pile would break a limit.
+spec fn has_none_to_spare(
+  beans: Int,
+  left: Sample,
+  sample: Sample,
+  limits: [DefectLimit],
+  defects: Table,
+) -> Bool {
+  every at in 0..sample.piles.size { not can_spare(beans, at, left, sample, limits, defects) }
+}
+
+spec fn can_spare(
+  beans: Int,
+  at: Int,
+  left: Sample,
+  sample: Sample,
+  limits: [DefectLimit],
+  defects: Table,
+) -> Bool {
+  count = left.piles[at].count + beans
+  count <= sample.piles[at].count and every limit in limits {
+    satisfies_defects(left.with_pile(at, sample.piles[at].keeping(count)), limit, defects)
+  }
+}
+
+fn pick_enough(sample: Sample, limits: [DefectLimit], defects: Table) -> Sample {
+  claim is_picking_of(result, sample)
+  claim every limit in limits { satisfies_defects(result, limit, defects) }
+
+  // A bean that has to go for a narrow limit helps with the wider ones too.
+  narrowest_first = limits.sorted_by(limit => breadth(limit.scope, defects))
+
+  var left = sample
+  loop {
+    invariant is_picking_of(left, sample)
+    decreases left.piles.sum(pile => pile.count)
+
+    broken =
+      narrowest_first.first_where(limit => limit.excess_parts(left, defects) > 0) else return left
+    (at, beans) = choose_beans(left, broken.scope, broken.excess_parts(left, defects), defects)
+    smaller = sample.piles[at].keeping(left.piles[at].count - beans)
+    left = left.with_pile(at, smaller)
+  }
+}
+
+// A kind lies within its group, and a group within all the kinds.
+fn breadth(scope: Scope, defects: Table) -> Int {
+  match scope {
+    :named(name) => if defects.kinds.has(name) { 0 } else { 1 }
+    :all_kinds => 2
+  }
+}
+
+// Returns the position of the pile to pick from next, and how many of its beans to take.
+fn choose_beans(sample: Sample, scope: Scope, excess: Int, defects: Table) -> (Size, Int) {
+  proved require 0 < excess <= defects.parts_in(sample, scope)
+
+  claim result.0 < sample.piles.size and 0 < result.1 <= sample.piles[result.0].count
+
+  var choice: (Size, Int)? = none, least_loss = 0.0
+  for at, pile in sample.piles {
+    invariant if choice is some((chosen, beans)) {
+      chosen < at and 0 < beans <= sample.piles[chosen].count
+    } else {
+      sample.piles[..at].sum(each => each.count * defects.parts_each(each.name, scope)) == 0
+    }
+
+    // A bean gets no credit for parts beyond the excess, so a chip can be preferred to a stone.
+    useful_parts = min(defects.parts_each(pile.name, scope), excess)
+    if pile.count == 0 or useful_parts == 0 { continue }
+
+    // This float only orders the choices. It never decides whether a limit is met.
+    loss = F64(pile.milligrams) / F64(pile.count * useful_parts)
+    if choice is none or loss < least_loss {
+      choice = (at, min(excess / useful_parts, pile.count))
+      least_loss = loss
+    }
+  }
+
+  choice else panic("a sample with an excess has a bean that counts")
+}
+
+fn put_back_spare_beans(
+  take picked: Sample,
+  sample: Sample,
+  limits: [DefectLimit],
+  defects: Table,
+) -> Sample {
+  proved require is_picking_of(picked, sample)
+  proved require every limit in limits { satisfies_defects(picked, limit, defects) }
+
+  claim is_picking_of(result, sample)
+  claim every limit in limits { satisfies_defects(result, limit, defects) }
+  claim has_none_to_spare(1, result, sample, limits, defects)
+
+  // Handfuls come before single beans, so that a large pile takes few steps.
+  var left = picked, handful = max_count
+  while handful > 0 {
+    invariant is_picking_of(left, sample)
+    invariant every limit in limits { satisfies_defects(left, limit, defects) }
+    invariant handful > 0 or has_none_to_spare(1, left, sample, limits, defects)
+    decreases (handful, sample.piles.sum(pile => pile.count) - left.piles.sum(pile => pile.count))
+
+    match put_back(handful, left, sample, limits, defects) {
+      some(fuller) => left = fuller
+      none => handful /= 2
+    }
+  }
+
+  left
+}
+
+// Puts back this many beans of one pile, the heaviest that the limits allow, if any.
+fn put_back(
+  beans: Int,
+  left: Sample,
+  sample: Sample,
+  limits: [DefectLimit],
+  defects: Table,
+) -> Sample? {
+  proved require 0 < beans <= max_count and is_picking_of(left, sample)
+
+  claim if result is some(fuller) { is_fuller(fuller, left, sample, limits, defects) }
+  claim if result is none { has_none_to_spare(beans, left, sample, limits, defects) }
+
+  var heaviest: Sample? = none
+  for at, pile in sample.piles {
+    invariant if heaviest is some(best) { is_fuller(best, left, sample, limits, defects) }
+    invariant if heaviest is none {
+      every tried in 0..at { not can_spare(beans, tried, left, sample, limits, defects) }
+    }
+
+    count = left.piles[at].count + beans
+    if count > pile.count { continue }
+
+    fuller = left.with_pile(at, pile.keeping(count))
+    if heaviest is some(best) and best.milligrams() >= fuller.milligrams() { continue }
+    if limits.all(limit => limit.excess_parts(fuller, defects) == 0) { heaviest = fuller }
+  }
+
+  heaviest
+}
+
+spec fn is_fuller(
+  fuller: Sample,
+  left: Sample,
+  sample: Sample,
+  limits: [DefectLimit],
+  defects: Table,
+) -> Bool {
+  is_picking_of(fuller, sample)
+    and fuller.piles.sum(pile => pile.count) > left.piles.sum(pile => pile.count)
+    and every limit in limits { satisfies_defects(fuller, limit, defects) }
+}
