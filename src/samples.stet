@@ -32,17 +32,15 @@ pub type BadSample =
   | repeated_defect(Size)
   | no_sound_beans
 
-pub BadSample is Shown {
-  fn text(self) -> Text {
-    match self {
-      :bad_moisture => "the moisture isn't between 0% and 100%"
-      :too_many_readings => "there are more than {max_readings} readings in a list"
-      :bad_sieve(at) => "sieve reading {at + 1} has an impossible screen or weight"
-      :repeated_sieve(at) => "sieve reading {at + 1} repeats a screen"
-      :bad_defect(at) => "defect reading {at + 1} has an impossible count or weight"
-      :repeated_defect(at) => "defect reading {at + 1} repeats a name"
-      :no_sound_beans => "there are no sound beans on the sieves"
-    }
+export fn BadSample.message(self) -> Text {
+  match self {
+    :bad_moisture => "the moisture isn't between 0% and 100%"
+    :too_many_readings => "there are more than {max_readings} readings in a list"
+    :bad_sieve(at) => "sieve reading {at + 1} has an impossible screen or weight"
+    :repeated_sieve(at) => "sieve reading {at + 1} repeats a screen"
+    :bad_defect(at) => "defect reading {at + 1} has an impossible count or weight"
+    :repeated_defect(at) => "defect reading {at + 1} repeats a name"
+    :no_sound_beans => "there are no sound beans on the sieves"
   }
 }
 

@@ -111,14 +111,23 @@ pub fn DefectLimit.excess_parts(self, sample: Sample, defects: Table) -> Int {
   if parts > allowed { Int(parts - allowed) } else { 0 }
 }
 
-// Why a sample can't be graded by a standard.
-pub type Mismatch =
+// Why a lot can't be graded.
+pub type Refusal =
+  | bad_lot_weight
   // Leaving out a defect with a misspelled name would raise the grade.
   | unknown_defect(Text)
   // Without this screen, nobody knows how many of the beans it would hold.
   | missing_screen(Int)
 
-pub fn Standard.find_mismatch(self, sample: Sample) -> Mismatch? {
+export fn Refusal.message(self) -> Text {
+  match self {
+    :bad_lot_weight => "the lot has to weigh from 1 g to 1,000 tonnes"
+    :unknown_defect(name) => "the standard has no defect named '{name}'"
+    :missing_screen(screen) => "the standard needs a reading for screen {screen}"
+  }
+}
+
+pub fn Standard.find_mismatch(self, sample: Sample) -> Refusal? {
   claim (result is none) == is_gradable(sample, self)
 
   if sample.piles.first_where(pile => not @defects.kinds.has(pile.name)) is some(unknown) {
