@@ -3,6 +3,7 @@
 import ./src/compiler
 import ./src/defects
 import ./src/picking
+import ./src/plans
 import ./src/quotes
 import ./src/samples
 import ./src/sieving

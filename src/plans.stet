@@ -1,0 +1,127 @@
+// Plans the sorting that would lift a lot to one grade.
+import ./picking { pick }
+import ./quotes { LotGrams, Quote, is_right_quote, quote_checked_lot }
+import ./samples {
+  DefectReading, Sample, SieveReading, is_picked_from, is_sieved_from, whole_weight,
+}
+import ./sieving { sieve }
+import ./standards { Standard, satisfies }
+
+// What to take out of the sample. The lot is sorted in the same proportions.
+pub data Plan {
+  // The sound beans to take off each of the sample's screens, largest screen first. Some may be 0.
+  sieve_out: List<SieveReading>,
+  // The beans to take from each of the sample's piles, in the order that they were read. Some may
+  // be 0.
+  pick_out: List<DefectReading>,
+  // The sample that's left.
+  remaining: Sample,
+  sample_milligrams_lost: Int,
+  // This is rounded up to a whole gram.
+  lot_grams_lost: Int,
+  // What the sorted lot would get, which may be a better grade than the plan aimed for.
+  quote: Quote,
+}
+
+// A plan, or the reason that no sorting can reach the grade.
+pub type Outcome = planned(Plan) | too_dry | too_wet | beans_too_small
+
+pub fn plan_for(standard: Standard, rank: Size, sample: Sample, lot_grams: LotGrams) -> Outcome {
+  require rank < standard.grades.size
+
+  claim is_right_outcome(result, standard, rank, sample, lot_grams)
+
+  grade = standard.grades[rank]
+  if grade.is_too_dry(sample) { return :too_dry }
+  if grade.is_too_wet(sample) { return :too_wet }
+
+  // Sieving comes first. It lowers the defects that are allowed, while picking changes no sizes.
+  sieved = sieve(sample, grade.size_limits) else return :beans_too_small
+  remaining = pick(sieved, grade.defect_limits, standard.defects)
+  :planned(describe(remaining, standard, sample, lot_grams))
+}
+
+fn describe(remaining: Sample, standard: Standard, sample: Sample, lot_grams: LotGrams) -> Plan {
+  proved require is_sorted_from(remaining, sample)
+
+  claim result.remaining == remaining and is_right_quote(result.quote, standard, remaining)
+  claim accounts_for_everything(result, sample, lot_grams)
+
+  sieve_out = List.filled_by(sample.sieves.size, at => SieveReading {
+    screen: sample.sieves[at].screen,
+    milligrams: sample.sieves[at].milligrams - remaining.sieves[at].milligrams,
+  })
+
+  pick_out = List.filled_by(sample.piles.size, at => DefectReading {
+    name: sample.piles[at].name,
+    count: sample.piles[at].count - remaining.piles[at].count,
+    milligrams: sample.piles[at].milligrams - remaining.piles[at].milligrams,
+  })
+
+  grams_left = Int(i128(lot_grams) * remaining.milligrams() / sample.milligrams())
+  Plan {
+    sieve_out,
+    pick_out,
+    remaining,
+    sample_milligrams_lost: sample.milligrams() - remaining.milligrams(),
+    lot_grams_lost: lot_grams - grams_left,
+    quote: quote_checked_lot(standard, remaining, grams_left),
+  }
+}
+
+pub spec fn is_right_outcome(
+  outcome: Outcome,
+  standard: Standard,
+  rank: Int,
+  sample: Sample,
+  lot_grams: Int,
+) -> Bool {
+  grade = standard.grades.get(rank) else return false
+  :planned(plan) = outcome else {
+    // **No missed grade.**
+    return every other: Sample {
+      if is_sorted_from(other, sample) { not satisfies(other, grade, standard.defects) }
+    }
+  }
+
+  // **Plans work.**
+  satisfies(plan.remaining, grade, standard.defects)
+    and is_right_quote(plan.quote, standard, plan.remaining)
+    and (plan.quote.grade is some(reached) and reached.rank <= rank)
+    and accounts_for_everything(plan, sample, lot_grams)
+}
+
+spec fn is_sorted_from(left: Sample, sample: Sample) -> Bool {
+  left.moisture == sample.moisture
+    and is_sieved_from(left.sieves, sample.sieves)
+    and is_picked_from(left.piles, sample.piles)
+}
+
+// **Honest loss.** What goes and what stays add up to what there was, and the lot loses the same
+// share of its weight as the sample.
+spec fn accounts_for_everything(plan: Plan, sample: Sample, lot_grams: Int) -> Bool {
+  left = plan.remaining
+  is_sorted_from(left, sample)
+    and lists_sieved_beans(plan.sieve_out, left, sample)
+    and lists_picked_beans(plan.pick_out, left, sample)
+    and plan.sample_milligrams_lost + whole_weight(left) == whole_weight(sample)
+    and plan.lot_grams_lost + plan.quote.lot_grams == lot_grams
+    and 0
+      <= lot_grams * whole_weight(left) - plan.quote.lot_grams * whole_weight(sample)
+      < whole_weight(sample)
+}
+
+spec fn lists_sieved_beans(out: [SieveReading], left: Sample, sample: Sample) -> Bool {
+  out.size == sample.sieves.size and every at, before in sample.sieves {
+    out[at].screen == before.screen
+      and out[at].milligrams + left.sieves[at].milligrams == before.milligrams
+  }
+}
+
+spec fn lists_picked_beans(out: [DefectReading], left: Sample, sample: Sample) -> Bool {
+  out.size == sample.piles.size and every at, before in sample.piles {
+    out[at].name == before.name
+      and out[at].count + left.piles[at].count == before.count
+      and out[at].milligrams + left.piles[at].milligrams == before.milligrams
+  }
+}
