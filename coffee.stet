@@ -1,17 +1,125 @@
 // Grades a coffee sample by a buyer's standard, and works out whether sorting the lot would pay.
 // C can call each `export fn` here and in the modules under src/.
 import ./src/compiler
-import ./src/defects
-import ./src/picking
-import ./src/plans
-import ./src/quotes
-import ./src/samples
-import ./src/sieving
-import ./src/standards
+import ./src/plans { Outcome, is_right_outcome, plan_for }
+import ./src/quotes { Offer, Quote, is_offer_in, is_right_quote, max_lot_grams, offer_at, quote }
+import ./src/samples { Sample, whole_weight }
+import ./src/standards { Refusal, Standard, is_gradable }
 
 // A panic would end the station's program.
 must not panic
 
-export const max_readings = samples.max_readings
-export const max_denominator = defects.max_denominator
-export const max_price = standards.max_price
+// A better grade than the lot has, and how to reach it.
+pub data Upgrade { target: Offer, outcome: Outcome }
+
+// The advice to sort. `gain` is the extra pesos, after the cost of sorting.
+pub data Advice { upgrade: Size, gain: Int }
+
+pub data Appraisal {
+  // The lot as it stands.
+  quote: Quote,
+  // One for each better grade, with the best first.
+  upgrades: List<Upgrade>,
+  // This names the upgrade that pays most, or is none if it's best to sell the lot as it stands.
+  advice: Advice?,
+}
+
+// Grades a lot, plans the sorting for each better grade, and says which plan pays, if any.
+// `sorting_cost` is what the grower would spend on sorting this lot, in pesos, and may be 0.
+export fn appraise(
+  standard: Standard,
+  sample: Sample,
+  lot_grams: Int,
+  sorting_cost: Int,
+) -> Appraisal fails Refusal {
+  claim terminates
+  claim succeeds
+    == (0 <= lot_grams <= max_lot_grams and sorting_cost >= 0 and is_gradable(sample, standard))
+  claim if succeeds {
+    result.quote.lot_grams == lot_grams and is_right_quote(result.quote, standard, sample)
+  }
+
+  // **Plans work, honest loss** and **no missed grade.**
+  claim if succeeds {
+    result.upgrades.size == (result.quote.grade?.rank else standard.grades.size)
+  }
+
+  claim if succeeds {
+    every rank, upgrade in result.upgrades {
+      upgrade.target.rank == rank
+        and is_offer_in(upgrade.target, standard)
+        and is_right_outcome(upgrade.outcome, standard, rank, sample, lot_grams)
+    }
+  }
+
+  // **Sorting pays.**
+  claim if succeeds {
+    is_best_advice(result.advice, result.upgrades, result.quote.payment + sorting_cost)
+  }
+
+  if sorting_cost < 0 { fail :negative_sorting_cost }
+  unsorted = quote(standard, sample, lot_grams)
+
+  better_grades = unsorted.grade?.rank else standard.grades.size
+  upgrades = List.filled_by(better_grades, rank => Upgrade {
+    target: offer_at(standard, rank),
+    outcome: plan_for(standard, rank, sample, unsorted.lot_grams),
+  })
+
+  advice = advise(upgrades, unsorted, sorting_cost)
+  Appraisal { quote: unsorted, upgrades, advice }
+}
+
+// Of two plans that pay the same, this chooses the one for the better grade.
+fn advise(upgrades: [Upgrade], unsorted: Quote, sorting_cost: Int) -> Advice? {
+  require sorting_cost >= 0
+
+  claim is_best_advice(result, upgrades, unsorted.payment + sorting_cost)
+
+  var best: Advice? = none
+  for at, upgrade in upgrades {
+    invariant is_best_advice(best, upgrades[..at], unsorted.payment + sorting_cost)
+
+    :planned(plan) = upgrade.outcome else continue
+    extra = plan.quote.payment - unsorted.payment
+    if extra <= sorting_cost { continue }
+
+    gain = extra - sorting_cost
+    if gain > (best?.gain else 0) { best = Advice { upgrade: at, gain } }
+  }
+
+  best
+}
+
+// The advised plan pays more than it takes to break even, and no other plan pays more than it does.
+// If there's no advice, no plan does better than break even.
+spec fn is_best_advice(advice: Advice?, upgrades: [Upgrade], break_even: Int) -> Bool {
+  if advice is some(chosen) {
+    upgrade = upgrades.get(chosen.upgrade) else return false
+    :planned(advised) = upgrade.outcome else return false
+    if chosen.gain <= 0 or advised.quote.payment != break_even + chosen.gain { return false }
+  }
+
+  every other in upgrades {
+    if other.outcome is :planned(plan) { plan.quote.payment <= break_even + (advice?.gain else 0) }
+  }
+}
+
+// A grower who follows any plan and comes back to the station isn't turned away, and gets the grade
+// and the payment that were promised. If it was the advised plan, they're better off.
+pub proof fn coming_back_is_as_promised(
+  standard: Standard,
+  sample: Sample,
+  lot_grams: Int,
+  sorting_cost: Int,
+  at: Size,
+) {
+  claim if appraise(standard, sample, lot_grams, sorting_cost) returns before
+      and before.upgrades.get(at) is some(upgrade)
+      and upgrade.outcome is :planned(plan) {
+    again = quote(standard, plan.remaining, lot_grams - plan.lot_grams_lost)
+    (again.grade is some(grade) and grade.rank <= upgrade.target.rank)
+      and again.payment == plan.quote.payment
+      and (before.advice?.upgrade != at or again.payment - sorting_cost > before.quote.payment)
+  }
+}

@@ -24,12 +24,12 @@ pub data Quote {
 
 // Grades a lot by its sample, and works out the payment.
 export fn quote(standard: Standard, sample: Sample, lot_grams: Int) -> Quote fails Refusal {
-  claim succeeds == (1 <= lot_grams <= max_lot_grams and is_gradable(sample, standard))
+  claim succeeds == (0 <= lot_grams <= max_lot_grams and is_gradable(sample, standard))
   claim if succeeds {
     result.lot_grams == lot_grams and is_right_quote(result, standard, sample)
   }
 
-  if not 1 <= lot_grams <= max_lot_grams { fail :bad_lot_weight }
+  if not 0 <= lot_grams <= max_lot_grams { fail :bad_lot_weight }
   if standard.find_mismatch(sample) is some(mismatch) { fail mismatch }
   quote_checked_lot(standard, sample, lot_grams)
 }

@@ -17,6 +17,6 @@ test "a lot with no grade is paid nothing" {
 
 test "a lot that can't be graded is refused" {
   standard = three_grades()
-  expect quote(standard, sample_of([(17, 9)], []), each(-1, 0, 1_000_000_001)) fails :bad_lot_weight
+  expect quote(standard, sample_of([(17, 9)], []), each(-1, 1_000_000_001)) fails :bad_lot_weight
   expect quote(standard, sample_of([(16, 9)], []), 5) fails :missing_screen(17)
 }

@@ -114,6 +114,7 @@ pub fn DefectLimit.excess_parts(self, sample: Sample, defects: Table) -> Int {
 // Why a lot can't be graded.
 pub type Refusal =
   | bad_lot_weight
+  | negative_sorting_cost
   // Leaving out a defect with a misspelled name would raise the grade.
   | unknown_defect(Text)
   // Without this screen, nobody knows how many of the beans it would hold.
@@ -121,7 +122,8 @@ pub type Refusal =
 
 export fn Refusal.message(self) -> Text {
   match self {
-    :bad_lot_weight => "the lot has to weigh from 1 g to 1,000 tonnes"
+    :bad_lot_weight => "the lot has to weigh from 0 to 1,000 tonnes"
+    :negative_sorting_cost => "the cost of sorting is negative"
     :unknown_defect(name) => "the standard has no defect named '{name}'"
     :missing_screen(screen) => "the standard needs a reading for screen {screen}"
   }
