@@ -2,9 +2,9 @@
 // each kind, and the sound ones have been shaken through a stack of sieves.
 
 // These limits are far beyond any real sample, and keep all the arithmetic exact.
-pub const max_milligrams = 100_000_000
-pub const max_count = 100_000
-pub const max_readings = 100
+export const max_milligrams = 100_000_000
+export const max_count = 100_000
+export const max_readings = 100
 
 // A screen's number is the width of its holes in 64ths of an inch. The pan at the bottom is 0.
 pub type Screen = Int where 0 <= it <= 64

@@ -1,0 +1,37 @@
+#!/bin/sh
+# Builds the library for C, and tests it through the C programs. It runs in the package's folder.
+set -eu
+
+stet build --lib c coffee.stet -o dist/c
+
+build() {
+  cc -O2 -Wall -Wextra -Werror -iquote dist/c "hosts/c/$1.c" dist/c/coffee_rt.c \
+    dist/c/libcoffee.a -pthread -o "dist/$1"
+}
+
+build station
+dist/station hosts/c/mirador.standard < hosts/c/lot.txt > dist/ticket.txt
+diff hosts/c/ticket.txt dist/ticket.txt
+
+# Edits the example's readings with sed, and expects an exit status and some text in the output.
+expect() {
+  status=0
+  output=$(sed "$1" hosts/c/lot.txt | dist/station hosts/c/mirador.standard 2>&1) || status=$?
+  case "$status $output" in
+    "$2 "*"$3"*) ;;
+    *) echo "after '$1', expected $2 and '$3', but got $status and '$output'"; exit 1 ;;
+  esac
+}
+
+expect 's/sorting .*/sorting 1067996/' 0 "sort for Excelso, and gain 1 pesos"
+expect 's/sorting .*/sorting 1067997/' 0 "Advice: don't sort"
+expect 's/moisture .*/moisture 1201/' 0 "the coffee is too wet"
+expect 's/moisture .*/moisture 899/' 0 "500.000 kg with no grade"
+expect 's/sieve 17 .*/sieve 17 0/' 0 "no beans are large enough"
+expect '/moisture/d' 1 "the moisture isn't between 0% and 100%"
+expect '/lot/d' 1 "the lot has to weigh from 0 to 1,000 tonnes"
+expect '/sieve 15/d' 1 "the standard needs a reading for screen 15"
+expect 's/sieve 0 .*/sieve 0 -20/' 1 "sieve reading 4 has an impossible screen or weight"
+expect 's/black/blak/' 1 "the standard has no defect named 'blak'"
+expect 's/black/da\xf1ado/' 1 "are they UTF-8?"
+expect 's/1120/11.2/' 1 "can't read '11.2' as a whole number"
