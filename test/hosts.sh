@@ -9,6 +9,9 @@ build() {
     dist/c/libcoffee.a -pthread -o "dist/$1"
 }
 
+build library_test
+dist/library_test
+
 build station
 dist/station hosts/c/mirador.standard < hosts/c/lot.txt > dist/ticket.txt
 diff hosts/c/ticket.txt dist/ticket.txt
