@@ -140,7 +140,8 @@ fn Draft.add_defect_limit(edit self, take scope: Scope, most: Str, grams: Str) f
 // Reads "8", "2.5" or "10/3".
 fn read_fraction(word: Str) -> Fraction fails Mistake {
   parse_fraction(word) else fail Mistake {
-    message: "'{word}' isn't a number like 8, 2.5 or 1/3, with terms up to {max_numerator}",
+    message: "'{word}' isn't a number like 8, 2.5 or 1/3, or its numerator is over {max_numerator}"
+      + " or its denominator over {max_denominator}",
   }
 }
 
