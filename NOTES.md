@@ -21,3 +21,19 @@ SPEC.md is silent on these. Each has the answer that the library gives today.
 4. **Honest loss.** A plan takes out only what my sample has, and I'm told all the weight that I lose.
 5. **No missed grade.** I get a plan for each better grade, unless no sorting could reach it.
 6. **Sorting pays.** I'm told to sort only if I end up with more money.
+
+## Other rules
+- A payment is rounded down to a peso, and what's left of a picked pile down to a milligram.
+- A plan that happens to reach a better grade than its target is paid for the better grade.
+- Of two plans that pay the same, the one for the better grade is advised.
+- Sorting doesn't change moisture, and drying is never planned.
+- A standard can ask for large beans, but can't set a largest size.
+- A sample is refused if it names a defect that the standard doesn't, even with a count of 0. Names
+  have to match exactly. A defect that the sample leaves out wasn't found.
+- A sample is refused unless it has a reading, even of 0, for each screen that the standard names.
+- A sample needs some sound beans, can't repeat a screen or a defect, and each of its defective beans
+  has to weigh at least a milligram.
+- So that the arithmetic stays exact, these are the largest numbers that are accepted: screen 64; 100
+  kinds of defect in a sample; 100,000 beans and 100 kg in a reading; a lot of 1,000 tonnes;
+  1,000,000,000 pesos per kg; limits per 100,000 g; a numerator of 100,000; and 1,000,000 for a
+  denominator, or for the common denominator of a standard's defects.
