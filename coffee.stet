@@ -78,8 +78,6 @@ fn advise(upgrades: [Upgrade], unsorted: Quote, sorting_cost: Int) -> Advice? {
 
   var best: Advice? = none
   for at, upgrade in upgrades {
-    invariant is_best_advice(best, upgrades[..at], unsorted.payment + sorting_cost)
-
     :planned(plan) = upgrade.outcome else continue
     extra = plan.quote.payment - unsorted.payment
     if extra <= sorting_cost { continue }

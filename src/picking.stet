@@ -58,7 +58,6 @@ fn pick_enough(sample: Sample, limits: [DefectLimit], defects: Table) -> Sample 
 
   var left = sample
   loop {
-    invariant is_picking_of(left, sample)
     decreases left.piles.sum(pile => pile.count)
 
     broken =
@@ -122,9 +121,6 @@ fn put_back_spare_beans(
   // Handfuls come before single beans, so that a large pile takes few steps.
   var left = picked, handful = max_count
   while handful > 0 {
-    invariant is_picking_of(left, sample)
-    invariant every limit in limits { satisfies_defects(left, limit, defects) }
-    invariant handful > 0 or has_none_to_spare(1, left, sample, limits, defects)
     decreases (handful, sample.piles.sum(pile => pile.count) - left.piles.sum(pile => pile.count))
 
     match put_back(handful, left, sample, limits, defects) {

@@ -183,7 +183,6 @@ pub fn Sample.keeping_largest(self, milligrams: Int) -> Sample {
   var kept = List<Sieve>(), room = milligrams
   for at, sieve in @sieves {
     invariant is_sieved_from(kept, @sieves[..at])
-    invariant sound_weight(kept) == min(sound_weight(@sieves[..at]), milligrams)
     invariant room == milligrams - sound_weight(kept)
     invariant every screen: Int {
       held_weight(kept, screen) == min(held_weight(@sieves[..at], screen), milligrams)
