@@ -1,6 +1,5 @@
 // Compares the library with a slow model, from a standard's text to the advice. The model is
 // written from SPEC.md and README.md, and calls none of the library's code.
-import arrays
 import random
 import /coffee { appraise }
 import /src/compiler { compile }
@@ -173,6 +172,8 @@ test "an appraisal agrees with the model" (buyer: Buyer, beans: Beans, lot_grams
   }
 }
 
+fn three<T: Plain>(draw: fn() -> T) -> [T; 3] { [draw(), draw(), draw()] }
+
 fn draw_ratio(edit rng: random.Rng, below: Int) -> Ratio {
   Ratio { above: 1 + rng.below(5), below: 1 + rng.below(below) }
 }
@@ -192,15 +193,15 @@ test "picking is nearly always the lightest of all, and never far from it" {
   var rng = random.new(1), extra_losses = List<Int>()
   for _ in 0..1_000 {
     buyer = Buyer {
-      worths: arrays.map([0; 3], _ => Ratio { above: 1, below: 1 + rng.below(7) }),
-      grades: arrays.map([0; 3], _ => draw_limits(edit rng)),
+      worths: three(() => Ratio { above: 1, below: 1 + rng.below(7) }),
+      grades: three(() => draw_limits(edit rng)),
     }
 
     beans = Beans {
       moisture: 2,
-      sieves: arrays.map([0; 3], _ => SieveMilligrams(1_000 + rng.below(3_000))),
-      counts: arrays.map([0; 3], _ => Few(rng.below(6))),
-      bean_weights: arrays.map([0; 3], _ => BeanMilligrams(50 + rng.below(250))),
+      sieves: three(() => SieveMilligrams(1_000 + rng.below(3_000))),
+      counts: three(() => Few(rng.below(6))),
+      bean_weights: three(() => BeanMilligrams(50 + rng.below(250))),
     }
 
     extra_losses.append(compare(buyer, beans, 125_000, rng.below(100_000)))
