@@ -25,7 +25,7 @@ pub spec fn is_picking_of(left: Sample, sample: Sample) -> Bool {
 }
 
 // Putting back this many beans of any one pile would break a limit.
-spec fn has_none_to_spare(
+pub spec fn has_none_to_spare(
   beans: Int,
   left: Sample,
   sample: Sample,

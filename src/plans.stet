@@ -1,11 +1,12 @@
 // Plans the sorting that would lift a lot to one grade.
-import ./picking { pick }
+import ./picking { has_none_to_spare, pick }
 import ./quotes { LotGrams, Quote, is_right_quote, quote_checked_lot }
 import ./samples {
-  DefectReading, Sample, SieveReading, is_picked_from, is_sieved_from, whole_weight,
+  DefectReading, Sample, Sieve, SieveReading, is_picked_from, is_sieved_from, sound_weight,
+  whole_weight,
 }
-import ./sieving { sieve }
-import ./standards { Standard, satisfies }
+import ./sieving { is_good_sieving, sieve }
+import ./standards { Grade, Standard, satisfies }
 
 // What to take out of the sample. The lot is sorted in the same proportions.
 pub data Plan {
@@ -89,6 +90,17 @@ pub spec fn is_right_outcome(
     and is_right_quote(plan.quote, standard, plan.remaining)
     and (plan.quote.grade is some(reached) and reached.rank <= rank)
     and accounts_for_everything(plan, sample, lot_grams)
+    and is_sparing(plan.remaining, sample, grade, standard)
+}
+
+// No other sieving keeps more, and no single picked bean could be put back.
+spec fn is_sparing(left: Sample, sample: Sample, grade: Grade, standard: Standard) -> Bool {
+  has_none_to_spare(1, left, sample, grade.defect_limits, standard.defects)
+    and every other: [Sieve] {
+      if is_good_sieving(other, sample.sieves, grade.size_limits) {
+        sound_weight(other) <= sound_weight(left.sieves)
+      }
+    }
 }
 
 spec fn is_sorted_from(left: Sample, sample: Sample) -> Bool {
