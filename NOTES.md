@@ -21,12 +21,14 @@ SPEC.md is silent on these. Each has the answer that the library gives today.
 4. **Honest loss.** A plan takes out only what my sample has, and I'm told all the weight that I lose.
 5. **No missed grade.** I get a plan for each better grade, unless no sorting could reach it.
 6. **Sorting pays.** I'm told to sort only if I end up with more money.
+7. **True reasons.** If I get no plan for a grade, the reason that I'm given is true of my coffee.
 
 ## Other rules
 - A payment is rounded down to a peso, and what's left of a picked pile down to a milligram.
 - A plan that happens to reach a better grade than its target is paid for the better grade.
 - Of two plans that pay the same, the one for the better grade is advised.
-- Sorting doesn't change moisture, and drying is never planned.
+- Sorting doesn't change moisture, and drying is never planned. If both the moisture and the size
+  of the beans rule a grade out, the moisture is the reason that's given.
 - A standard can ask for large beans, but can't set a largest size.
 - A sample is refused if it names a defect that the standard doesn't, even with a count of 0. Names
   have to match exactly. A defect that the sample leaves out wasn't found.

@@ -81,7 +81,9 @@ These hold for every compiled standard and every sample:
   payment that was promised.
 - What a plan takes out and what it leaves add up to the sample. The lot loses the same share of its
   weight, rounded up to a gram.
-- A better grade has no plan only if no sorting that leaves some sound beans could reach it.
+- A better grade has no plan only if no sorting that leaves some sound beans could reach it. The
+  reason that's given is true: the coffee is drier or wetter than the grade allows, or else a screen
+  that has to hold some beans holds none.
 - No other sieving meets the size limits and loses less. No single bean that a plan picks out could
   be put back.
 - Sorting is advised exactly when one of the plans raises the payment by more than sorting costs,
@@ -91,8 +93,7 @@ These hold for every compiled standard and every sample:
 ## What's only tested
 
 - That a standard's text compiles to the limits that it states, and which readings are refused.
-- The total of full defects in a quote, the reason that's given for a grade with no plan, and the C
-  programs.
+- The total of full defects in a quote, and the C programs.
 - How close the picking is to the lightest of all. It isn't always the lightest: against a search of
   every choice, it was in 95% of 2,210 small plans, and the worst lost 0.335 g more of its sample. So
   a gain that's worth less than a bean or two of the sample can be missed.

@@ -5,8 +5,8 @@ import ./samples {
   DefectReading, Sample, Sieve, SieveReading, is_picked_from, is_sieved_from, sound_weight,
   whole_weight,
 }
-import ./sieving { is_good_sieving, sieve }
-import ./standards { Grade, Standard, satisfies }
+import ./sieving { is_good_sieving, lacks_large_beans, sieve }
+import ./standards { Grade, Standard, satisfies, satisfies_moisture }
 
 // What to take out of the sample. The lot is sorted in the same proportions.
 pub data Plan {
@@ -80,7 +80,7 @@ pub spec fn is_right_outcome(
   grade = standard.grades.get(rank) else return false
   :planned(plan) = outcome else {
     // **No missed grade.**
-    return every other: Sample {
+    return is_right_reason(outcome, sample, grade) and every other: Sample {
       if is_sorted_from(other, sample) { not satisfies(other, grade, standard.defects) }
     }
   }
@@ -91,6 +91,18 @@ pub spec fn is_right_outcome(
     and (plan.quote.grade is some(reached) and reached.rank <= rank)
     and accounts_for_everything(plan, sample, lot_grams)
     and is_sparing(plan.remaining, sample, grade, standard)
+}
+
+// **True reasons.** Beans are only called too small if the moisture is right, and a screen that has
+// to hold some of them holds none.
+spec fn is_right_reason(outcome: Outcome, sample: Sample, grade: Grade) -> Bool {
+  match outcome {
+    :planned(_) => false
+    :too_dry => grade.moisture is some(range) and sample.moisture < range.driest
+    :too_wet => grade.moisture is some(range) and sample.moisture > range.wettest
+    :beans_too_small => satisfies_moisture(sample.moisture, grade)
+      and lacks_large_beans(sample.sieves, grade.size_limits)
+  }
 }
 
 // No other sieving keeps more, and no single picked bean could be put back.

@@ -27,6 +27,12 @@ test "a grade that's out of reach comes with the reason" {
   expect plan_for(standard, 0, sample_of([(17, 0), (16, 9)], []), 5) is :beans_too_small
 }
 
+test "the moisture is the reason that's given, if the beans are too small as well" {
+  small = [(17, 0), (16, 9)]
+  expect plan_for(three_grades(), 0, sample_of(small, [], moisture: 999), 5) is :too_dry
+  expect plan_for(three_grades(), 0, sample_of(small, [], moisture: 1201), 5) is :too_wet
+}
+
 test "a plan that overshoots is paid for the grade that it reaches" {
   standard = compile("""
     defect stone counts 5

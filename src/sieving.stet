@@ -9,8 +9,15 @@ pub spec fn is_good_sieving(kept: [Sieve], sieves: [Sieve], limits: [SizeLimit])
     and every limit in limits { satisfies_size(kept, limit) }
 }
 
+pub spec fn lacks_large_beans(sieves: [Sieve], limits: [SizeLimit]) -> Bool {
+  any limit in limits {
+    limit.least_held > 0 and held_weight(sieves, limit.screen) == 0
+  }
+}
+
 // Returns what's left of the sample, or none if it has no beans that are large enough.
 pub fn sieve(sample: Sample, limits: [SizeLimit]) -> Sample? {
+  claim (result is none) == lacks_large_beans(sample.sieves, limits)
   claim if result is some(left) {
     is_good_sieving(left.sieves, sample.sieves, limits)
       and left.moisture == sample.moisture
@@ -31,10 +38,12 @@ pub fn sieve(sample: Sample, limits: [SizeLimit]) -> Sample? {
 // If the beans that a screen holds have to be 80% of what stays, at most 1/0.8 of their weight can.
 fn most_that_can_stay(sample: Sample, limits: [SizeLimit]) -> Int {
   claim is_most_that_can_stay(result, sample.sieves, limits)
+  claim (result == 0) == lacks_large_beans(sample.sieves, limits)
 
   var most = sample.sound_milligrams()
   for at, limit in limits {
     invariant is_most_that_can_stay(most, sample.sieves, limits[..at])
+    invariant (most == 0) == lacks_large_beans(sample.sieves, limits[..at])
 
     if limit.least_held > 0 {
       most = min(most, sample.milligrams_held_by(limit.screen) * whole_share / limit.least_held)

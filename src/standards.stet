@@ -11,7 +11,7 @@ pub type PesosPerKg = Int where 0 <= it <= max_price
 pub type BasisGrams = Int where 1 <= it <= max_basis_grams
 
 // Both ends are allowed.
-pub data MoistureRange { driest: Share, wettest: Share }
+pub data MoistureRange { driest: Share, wettest: Share } where driest <= wettest
 
 // This share of the sound beans' weight has to be too large to pass through the screen.
 pub data SizeLimit { screen: Screen, least_held: Share }
