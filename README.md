@@ -77,6 +77,8 @@ These hold for every compiled standard and every sample:
 
 - A lot gets the best grade whose every limit it meets, and is paid that grade's price. Defects are
   compared with the limits as exact fractions.
+- The total of full defects in a quote is exactly what the sample's beans count for, in its lowest
+  terms.
 - The sample that a plan leaves gets the plan's grade or a better one when it's graded again, and the
   payment that was promised.
 - What a plan takes out and what it leaves add up to the sample. The lot loses the same share of its
@@ -93,7 +95,7 @@ These hold for every compiled standard and every sample:
 ## What's only tested
 
 - That a standard's text compiles to the limits that it states, and which readings are refused.
-- The total of full defects in a quote, and the C programs.
+- The C programs.
 - How close the picking is to the lightest of all. It isn't always the lightest: against a search of
   every choice, it was in 95% of 2,210 small plans, and the worst lost 0.335 g more of its sample. So
   a gain that's worth less than a bean or two of the sample can be missed.

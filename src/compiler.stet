@@ -1,6 +1,7 @@
 // Compiles the text of a buyer's standard. README.md describes the language.
 import ./defects {
-  Denominator, Fraction, Kind, Numerator, Scope, Table, max_denominator, max_numerator,
+  Denominator, Fraction, Kind, Numerator, Scope, Table, lowest_terms, max_denominator,
+  max_numerator,
 }
 import ./samples { Screen, Share, whole_share }
 import ./standards {
@@ -153,11 +154,8 @@ fn parse_fraction(word: Str) -> Fraction? {
 
   if below == 0 { return none }
 
-  common = above.gcd(below)
-  Fraction {
-    numerator: try Numerator.of(above / common),
-    denominator: try Denominator.of(below / common),
-  }
+  (numerator, denominator) = lowest_terms(above, below)
+  Fraction { numerator: try Numerator.of(numerator), denominator: try Denominator.of(denominator) }
 }
 
 fn read_share(word: Str) -> Share fails Mistake {

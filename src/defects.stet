@@ -74,11 +74,45 @@ pub fn Table.parts_in(self, sample: Sample, scope: Scope) -> Int {
 }
 
 pub fn Table.full_defects_in(self, sample: Sample) -> FullDefects {
-  // **Exact fractions.**
-  claim result.denominator > 0
-  claim result.numerator * @parts_per_defect == @parts_in(sample, :all_kinds) * result.denominator
+  claim is_total_of(result, sample, self)
 
-  parts = @parts_in(sample, :all_kinds)
-  common = parts.gcd(@parts_per_defect)
-  FullDefects { numerator: parts / common, denominator: @parts_per_defect / common }
+  (numerator, denominator) = lowest_terms(@parts_in(sample, :all_kinds), @parts_per_defect)
+  FullDefects { numerator, denominator }
+}
+
+// **Exact fractions.** The total is what all of the sample's beans count for, in its lowest terms.
+pub spec fn is_total_of(total: FullDefects, sample: Sample, defects: Table) -> Bool {
+  parts = sample.piles.sum(pile => pile.count * defects.parts_each(pile.name, :all_kinds))
+  total.denominator > 0
+    and total.numerator * defects.parts_per_defect == parts * total.denominator
+    and is_in_lowest_terms(total.numerator, total.denominator)
+}
+
+pub fn lowest_terms(above: Int, below: Int) -> (Int, Int) {
+  require above >= 0 and below > 0
+
+  claim result.0 >= 0 and result.1 > 0 and result.0 * below == above * result.1
+  claim is_in_lowest_terms(result.0, result.1)
+
+  common = above.gcd(below)
+  (numerator, denominator) = (above / common, below / common)
+
+  // A factor that was left in both would make a greater common divisor.
+  prove every factor: Int {
+    if factor > 1 and numerator % factor == 0 and denominator % factor == 0 { false }
+  } by {
+    prove above == factor * common * (numerator / factor)
+    prove below == factor * common * (denominator / factor)
+    prove above % (factor * common) == 0 and below % (factor * common) == 0
+    prove factor * common <= below
+    prove common % (factor * common) == 0
+  }
+
+  (numerator, denominator)
+}
+
+pub spec fn is_in_lowest_terms(numerator: Int, denominator: Int) -> Bool {
+  every factor: Int {
+    if factor > 1 { numerator % factor != 0 or denominator % factor != 0 }
+  }
 }

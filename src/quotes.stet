@@ -1,5 +1,5 @@
 // What a buyer pays for a lot as it stands.
-import ./defects { FullDefects }
+import ./defects { FullDefects, is_total_of }
 import ./samples { Sample }
 import ./standards { PesosPerKg, Refusal, Standard, is_gradable, satisfies }
 
@@ -35,7 +35,10 @@ export fn quote(standard: Standard, sample: Sample, lot_grams: Int) -> Quote fai
 }
 
 // **Every limit.** The sample meets its grade and no better one, and is paid that grade's price.
+// **Exact fractions.** The total of defects is the sample's own.
 pub spec fn is_right_quote(quoted: Quote, standard: Standard, sample: Sample) -> Bool {
+  if not is_total_of(quoted.full_defects, sample, standard.defects) { return false }
+
   grades = standard.grades
   match quoted.grade {
     some(offer) => is_offer_in(offer, standard)
