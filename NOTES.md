@@ -21,7 +21,8 @@ SPEC.md is silent on these. Each has the answer that the library gives today.
 4. **Honest loss.** A plan takes out only what my sample has, and I'm told all the weight that I lose.
 5. **No missed grade.** I get a plan for each better grade, unless no sorting could reach it.
 6. **Sorting pays.** I'm told to sort only if I end up with more money.
-7. **True reasons.** If I get no plan for a grade, the reason that I'm given is true of my coffee.
+7. **True reasons.** Good readings are never refused. If mine are, or I get no plan for a grade, the
+   reason that I'm given is true.
 
 ## Other rules
 - A payment is rounded down to a peso, and what's left of a picked pile down to a milligram.

@@ -75,6 +75,8 @@ aborts the program unless the call is inside `coffee_TRY`. NOTES.md lists the nu
 
 These hold for every compiled standard and every sample:
 
+- Readings are accepted exactly when they meet the rules in NOTES.md, and the sample is then just
+  what was read. A refusal names a fault that they really have.
 - A lot gets the best grade whose every limit it meets, and is paid that grade's price. Defects are
   compared with the limits as exact fractions.
 - The total of full defects in a quote is exactly what the sample's beans count for, in its lowest
@@ -94,7 +96,7 @@ These hold for every compiled standard and every sample:
 
 ## What's only tested
 
-- That a standard's text compiles to the limits that it states, and which readings are refused.
+- That a standard's text compiles to the limits that it states.
 - The C programs.
 - How close the picking is to the lightest of all. It isn't always the lightest: against a search of
   every choice, it was in 95% of 2,210 small plans, and the worst lost 0.335 g more of its sample. So

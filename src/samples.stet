@@ -88,6 +88,10 @@ pub spec fn whole_weight(sample: Sample) -> Int {
 // out.
 export fn Sample.new(moisture: Int, sieves: [SieveReading], defects: [DefectReading]) -> Sample
     fails BadSample {
+  // **True reasons.** Good readings are never refused, and a refusal names a real fault.
+  claim succeeds == are_good_readings(moisture, sieves, defects)
+  claim if fails bad { is_fault_in(bad, moisture, sieves, defects) }
+
   // The sample is just what was read.
   claim if succeeds {
     result.moisture == moisture
@@ -104,7 +108,73 @@ export fn Sample.new(moisture: Int, sieves: [SieveReading], defects: [DefectRead
   Sample { moisture: share, sieves: stack, piles }
 }
 
+// These give NOTES.md's numbers again, so that a change to one of the code's limits is noticed.
+pub spec fn are_good_readings(
+  moisture: Int,
+  sieves: [SieveReading],
+  defects: [DefectReading],
+) -> Bool {
+  0 <= moisture <= 10_000
+    and sieves.size <= 100
+    and defects.size <= 100
+    and are_good_sieves(sieves)
+    and are_good_defects(defects)
+    and any sieve in sieves { sieve.milligrams > 0 }
+}
+
+spec fn are_good_sieves(sieves: [SieveReading]) -> Bool {
+  every at, sieve in sieves { is_possible_sieve(sieve) and not repeats_screen(sieves, at) }
+}
+
+spec fn are_good_defects(defects: [DefectReading]) -> Bool {
+  every at, defect in defects { is_possible_defect(defect) and not repeats_name(defects, at) }
+}
+
+spec fn is_possible_sieve(sieve: SieveReading) -> Bool {
+  0 <= sieve.screen <= 64 and 0 <= sieve.milligrams <= 100_000_000
+}
+
+spec fn is_possible_defect(defect: DefectReading) -> Bool {
+  (defect.count == 0 and defect.milligrams == 0)
+    or (1 <= defect.count <= 100_000 and defect.count <= defect.milligrams <= 100_000_000)
+}
+
+spec fn repeats_screen(sieves: [SieveReading], at: Int) -> Bool {
+  any earlier in 0..at { sieves[earlier].screen == sieves[at].screen }
+}
+
+spec fn repeats_name(defects: [DefectReading], at: Int) -> Bool {
+  any earlier in 0..at { defects[earlier].name == defects[at].name }
+}
+
+pub spec fn is_fault_in(
+  bad: BadSample,
+  moisture: Int,
+  sieves: [SieveReading],
+  defects: [DefectReading],
+) -> Bool {
+  match bad {
+    :bad_moisture => not 0 <= moisture <= 10_000
+    :too_many_readings => sieves.size > 100 or defects.size > 100
+    :bad_sieve(_) | :repeated_sieve(_) => is_sieve_fault(bad, sieves)
+    :bad_defect(_) | :repeated_defect(_) => is_defect_fault(bad, defects)
+    :no_sound_beans => every sieve in sieves { sieve.milligrams == 0 }
+  }
+}
+
+spec fn is_sieve_fault(bad: BadSample, sieves: [SieveReading]) -> Bool {
+  (bad is :bad_sieve(at) and at < sieves.size and not is_possible_sieve(sieves[at]))
+    or (bad is :repeated_sieve(at) and at < sieves.size and repeats_screen(sieves, at))
+}
+
+spec fn is_defect_fault(bad: BadSample, defects: [DefectReading]) -> Bool {
+  (bad is :bad_defect(at) and at < defects.size and not is_possible_defect(defects[at]))
+    or (bad is :repeated_defect(at) and at < defects.size and repeats_name(defects, at))
+}
+
 fn check_sieves(readings: [SieveReading]) -> List<Sieve> fails BadSample {
+  claim succeeds == are_good_sieves(readings)
+  claim if fails bad { is_sieve_fault(bad, readings) }
   claim if succeeds {
     result.size == readings.size and every at, sieve in result {
       sieve.screen == readings[at].screen and sieve.milligrams == readings[at].milligrams
@@ -123,6 +193,8 @@ fn check_sieves(readings: [SieveReading]) -> List<Sieve> fails BadSample {
 }
 
 fn check_defects(readings: [DefectReading]) -> List<Pile> fails BadSample {
+  claim succeeds == are_good_defects(readings)
+  claim if fails bad { is_defect_fault(bad, readings) }
   claim if succeeds {
     result.size == readings.size and every at, pile in result {
       readings[at]

@@ -32,3 +32,21 @@ test "a sample needs some sound beans" {
 }
 
 expect sample_of(List.filled(101, (17, 1)), []) fails :too_many_readings
+
+test "the largest readings are accepted" {
+  sample = sample_of([(64, 100_000_000)], [("black", 100_000, 100_000_000)], each(0, 10_000))
+  expect sample.milligrams() == 200_000_000
+}
+
+fn message_for(bad: BadSample) -> Text { bad.message() }
+
+// A message counts the readings from 1.
+test message_for {
+  :bad_moisture       => "the moisture isn't between 0% and 100%"
+  :too_many_readings  => "there are more than 100 readings in a list"
+  :bad_sieve(0)       => "sieve reading 1 has an impossible screen or weight"
+  :repeated_sieve(1)  => "sieve reading 2 repeats a screen"
+  :bad_defect(2)      => "defect reading 3 has an impossible count or weight"
+  :repeated_defect(3) => "defect reading 4 repeats a name"
+  :no_sound_beans     => "there are no sound beans on the sieves"
+}
