@@ -77,6 +77,8 @@ These hold for every compiled standard and every sample:
 
 - Readings are accepted exactly when they meet the rules in NOTES.md, and the sample is then just
   what was read. A refusal names a fault that they really have.
+- A lot is refused only for a weight or a sorting cost that's out of range, a defect that the standard
+  doesn't have, or a screen with no reading. The refusal names one that applies.
 - A lot gets the best grade whose every limit it meets, and is paid that grade's price. Defects are
   compared with the limits as exact fractions.
 - The total of full defects in a quote is exactly what the sample's beans count for, in its lowest

@@ -2,7 +2,9 @@
 // C can call each `export fn` here and in the modules under src/.
 import ./src/compiler
 import ./src/plans { Outcome, is_right_outcome, plan_for }
-import ./src/quotes { Offer, Quote, is_offer_in, is_right_quote, max_lot_grams, offer_at, quote }
+import ./src/quotes {
+  Offer, Quote, is_offer_in, is_right_quote, is_right_refusal, max_lot_grams, offer_at, quote,
+}
 import ./src/samples { Sample, whole_weight }
 import ./src/standards { Refusal, Standard, is_gradable }
 
@@ -35,6 +37,11 @@ export fn appraise(
   claim terminates
   claim succeeds
     == (0 <= lot_grams <= max_lot_grams and sorting_cost >= 0 and is_gradable(sample, standard))
+  claim if fails refusal {
+    (refusal is :negative_sorting_cost and sorting_cost < 0)
+      or is_right_refusal(refusal, standard, sample, lot_grams)
+  }
+
   claim if succeeds {
     result.quote.lot_grams == lot_grams and is_right_quote(result.quote, standard, sample)
   }

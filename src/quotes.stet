@@ -1,7 +1,7 @@
 // What a buyer pays for a lot as it stands.
 import ./defects { FullDefects, is_total_of }
 import ./samples { Sample }
-import ./standards { PesosPerKg, Refusal, Standard, is_gradable, satisfies }
+import ./standards { PesosPerKg, Refusal, Standard, is_gradable, is_real_mismatch, satisfies }
 
 // At the highest price, the payment for a lot of this weight still fits in 64 bits.
 export const max_lot_grams = 1_000_000_000
@@ -25,6 +25,7 @@ pub data Quote {
 // Grades a lot by its sample, and works out the payment.
 export fn quote(standard: Standard, sample: Sample, lot_grams: Int) -> Quote fails Refusal {
   claim succeeds == (0 <= lot_grams <= max_lot_grams and is_gradable(sample, standard))
+  claim if fails refusal { is_right_refusal(refusal, standard, sample, lot_grams) }
   claim if succeeds {
     result.lot_grams == lot_grams and is_right_quote(result, standard, sample)
   }
@@ -32,6 +33,17 @@ export fn quote(standard: Standard, sample: Sample, lot_grams: Int) -> Quote fai
   if not 0 <= lot_grams <= max_lot_grams { fail :bad_lot_weight }
   if standard.find_mismatch(sample) is some(mismatch) { fail mismatch }
   quote_checked_lot(standard, sample, lot_grams)
+}
+
+// **True reasons.**
+pub spec fn is_right_refusal(
+  refusal: Refusal,
+  standard: Standard,
+  sample: Sample,
+  lot_grams: Int,
+) -> Bool {
+  if refusal is :bad_lot_weight { return not 0 <= lot_grams <= 1_000_000_000 }
+  is_real_mismatch(refusal, sample, standard)
 }
 
 // **Every limit.** The sample meets its grade and no better one, and is paid that grade's price.

@@ -131,6 +131,7 @@ export fn Refusal.message(self) -> Text {
 
 pub fn Standard.find_mismatch(self, sample: Sample) -> Refusal? {
   claim (result is none) == is_gradable(sample, self)
+  claim if result is some(refusal) { is_real_mismatch(refusal, sample, self) }
 
   if sample.piles.first_where(pile => not @defects.kinds.has(pile.name)) is some(unknown) {
     return :unknown_defect(unknown.name)
@@ -154,4 +155,17 @@ pub spec fn is_gradable(sample: Sample, standard: Standard) -> Bool {
         any sieve in sample.sieves { sieve.screen == limit.screen }
       }
     }
+}
+
+// **True reasons.** The defect or the screen that a refusal names is one that doesn't match.
+pub spec fn is_real_mismatch(refusal: Refusal, sample: Sample, standard: Standard) -> Bool {
+  match refusal {
+    :unknown_defect(name) => not standard.defects.kinds.has(name)
+      and any pile in sample.piles { pile.name == name }
+    :missing_screen(screen) => (every sieve in sample.sieves { sieve.screen != screen })
+      and any grade in standard.grades {
+        any limit in grade.size_limits { limit.screen == screen }
+      }
+    :bad_lot_weight | :negative_sorting_cost => false
+  }
 }

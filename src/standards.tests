@@ -58,3 +58,12 @@ test "a sample has to have the standard's screens, and only its defects" {
   expect standard.find_mismatch(sample_of([(18, 9), (16, 9)], [])) == :missing_screen(17)
   expect standard.find_mismatch(sample_of([(17, 9)], [("blak", 1, 9)])) == :unknown_defect("blak")
 }
+
+fn message_for(refusal: Refusal) -> Text { refusal.message() }
+
+test message_for {
+  :bad_lot_weight         => "the lot has to weigh from 0 to 1,000 tonnes"
+  :negative_sorting_cost  => "the cost of sorting is negative"
+  :unknown_defect("blak") => "the standard has no defect named 'blak'"
+  :missing_screen(15)     => "the standard needs a reading for screen 15"
+}
