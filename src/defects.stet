@@ -25,19 +25,72 @@ pub data Kind { worth: Fraction, group: Text? = none }
 pub type Scope = all_kinds | named(Text)
 
 pub type Table { pub readonly kinds: Map<Text, Kind>, pub readonly parts_per_defect: Denominator }
-  claim every _, kind in @kinds { @parts_per_defect % kind.worth.denominator == 0 }
+  claim can_count(@parts_per_defect, @kinds)
+  claim every parts: Denominator {
+    if can_count(parts, @kinds) { parts % @parts_per_defect == 0 }
+  }
+
+// Each kind counts for a whole number of parts, if a full defect has this many.
+pub spec fn can_count(parts: Int, kinds: Map<Text, Kind>) -> Bool {
+  every _, kind in kinds { parts % kind.worth.denominator == 0 }
+}
 
 pub fn Table.new() -> Table { Table { kinds: Map(), parts_per_defect: 1 } }
 
 // Returns false, and changes nothing, if the fractions' common denominator would be too large.
 pub fn Table.add(edit self, name: Str, take kind: Kind) -> Bool {
-  claim if result { @kinds.get(name) == old kind } else { identical(self, old self) }
+  require not @kinds.has(name)
 
-  denominator = kind.worth.denominator
-  factor = denominator / denominator.gcd(@parts_per_defect)
-  @parts_per_defect = Denominator.of(@parts_per_defect * factor) else return false
+  claim if result { @kinds.get(name) == old kind } else { identical(self, old self) }
+  claim every other: Text {
+    other == name or @kinds.get(other) == (old @kinds).get(other)
+  }
+
+  // The parts are as few as they can be, so a kind is refused only if no table could count it.
+  claim result == any parts: Denominator {
+    can_count(parts, old @kinds) and parts % old kind.worth.denominator == 0
+  }
+
+  parts = least_common_multiple(@parts_per_defect, kind.worth.denominator)
+  @parts_per_defect = Denominator.of(parts) else return false
   @kinds[name] = kind
   true
+}
+
+fn least_common_multiple(a: Denominator, b: Denominator) -> Int {
+  claim result > 0 and result % a == 0 and result % b == 0
+  claim every multiple: Denominator {
+    if multiple % a == 0 and multiple % b == 0 { multiple % result == 0 }
+  } by {
+    divides_common_multiple(a, b, multiple)
+  }
+
+  a * (b / b.gcd(a))
+}
+
+// a * b divides both multiple * a and multiple * b, so it divides multiple * gcd(a, b).
+proof fn divides_common_multiple(a: Denominator, b: Denominator, multiple: Denominator) {
+  require multiple % a == 0 and multiple % b == 0
+
+  claim multiple % (a * (b / b.gcd(a))) == 0
+
+  common = b.gcd(a)
+  scaled = (multiple * a).gcd(multiple * b)
+  prove (multiple * a) % multiple == 0 and (multiple * b) % multiple == 0
+  prove scaled % multiple == 0
+  factor = scaled / multiple
+  prove scaled == multiple * factor and factor > 0
+  prove a == factor * (multiple * a / scaled)
+  prove b == factor * (multiple * b / scaled)
+  prove a % factor == 0 and b % factor == 0
+  prove common % factor == 0
+  prove multiple * a == (a * b) * (multiple / b)
+  prove multiple * b == (a * b) * (multiple / a)
+  prove (multiple * a) % (a * b) == 0 and (multiple * b) % (a * b) == 0
+  prove scaled % (a * b) == 0
+  times = scaled / (a * b) * (common / factor)
+  prove multiple * common == a * b * times
+  prove multiple == a * (b / common) * times
 }
 
 pub fn Table.has_group(self, name: Str) -> Bool { @kinds.any((_, kind) => kind.group == name) }

@@ -33,6 +33,15 @@ test "a scope counts one kind, one group or everything" {
   expect defects.parts_in(sample, :all_kinds) == 46
 }
 
+test "fractions share the least common denominator, which may be a million" {
+  var defects = Table()
+  for denominator in [64, 15_625, 1_000_000, 8_000] {
+    expect defects.add("{denominator}", Kind { worth: one_in(denominator) })
+  }
+
+  expect defects.parts_per_defect == 1_000_000
+}
+
 test "a fraction that couldn't be counted exactly is refused" {
   var defects = example_table()
   expect not defects.add("odd", Kind { worth: one_in(99_991) })
