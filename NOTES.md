@@ -23,6 +23,7 @@ SPEC.md is silent on these. Each has the answer that the library gives today.
 6. **Sorting pays.** I'm told to sort only if I end up with more money.
 7. **True reasons.** Good readings are never refused. If mine are, or I get no plan for a grade, the
    reason that I'm given is true.
+8. **Best price.** No other grade that my lot meets would pay me more.
 
 ## Other rules
 - A payment is rounded down to a peso, and what's left of a picked pile down to a milligram.

@@ -80,7 +80,8 @@ These hold for every compiled standard and every sample:
 - A lot is refused only for a weight or a sorting cost that's out of range, a defect that the standard
   doesn't have, or a screen with no reading. The refusal names one that applies.
 - A lot gets the best grade whose every limit it meets, and is paid that grade's price. Defects are
-  compared with the limits as exact fractions.
+  compared with the limits as exact fractions. Prices never rise down a standard's list, so no other
+  grade that the lot meets would pay more.
 - The total of full defects in a quote is exactly what the sample's beans count for, in its lowest
   terms.
 - The sample that a plan leaves gets the plan's grade or a better one when it's graded again, and the

@@ -6,7 +6,7 @@ import ./defects {
 import ./samples { Screen, Share, whole_share }
 import ./standards {
   BasisGrams, DefectLimit, Grade, MoistureRange, PesosPerKg, SizeLimit, Standard, max_basis_grams,
-  max_price,
+  max_price, prices_never_rise,
 }
 
 // The first mistake in a standard. Lines count from 1.
@@ -17,6 +17,7 @@ type Mistake { message: Text }
 
 // What the lines so far have declared.
 type Draft { defects: Table, grades: List<Grade> }
+  claim prices_never_rise(@grades)
 
 // Compiles a standard from its UTF-8 text. Any bytes are safe to pass.
 export fn compile(source: [u8]) -> Standard fails BadStandard {

@@ -30,6 +30,15 @@ export fn quote(standard: Standard, sample: Sample, lot_grams: Int) -> Quote fai
     result.lot_grams == lot_grams and is_right_quote(result, standard, sample)
   }
 
+  // **Best price.** No grade that the sample meets would pay the grower more.
+  claim if succeeds {
+    every grade in standard.grades {
+      if satisfies(sample, grade, standard.defects) {
+        result.payment >= lot_grams * grade.price / 1000
+      }
+    }
+  }
+
   if not 0 <= lot_grams <= max_lot_grams { fail :bad_lot_weight }
   if standard.find_mismatch(sample) is some(mismatch) { fail mismatch }
   quote_checked_lot(standard, sample, lot_grams)

@@ -33,8 +33,18 @@ pub type Standard {
   // The best comes first. A grade's position here is its *rank*.
   pub readonly grades: List<Grade>,
 }
+  claim prices_never_rise(@grades)
+
+// **Best price.**
+pub spec fn prices_never_rise(grades: [Grade]) -> Bool {
+  every worse in 0..grades.size {
+    every better in 0..worse { grades[better].price >= grades[worse].price }
+  }
+}
 
 pub fn Standard.new(take defects: Table, take grades: List<Grade>) -> Standard {
+  proved require prices_never_rise(grades)
+
   Standard { defects, grades }
 }
 
