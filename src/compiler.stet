@@ -1,8 +1,6 @@
 // Compiles the text of a buyer's standard. README.md describes the language.
-import ./defects {
-  Denominator, Fraction, Kind, Numerator, Scope, Table, lowest_terms, max_denominator,
-  max_numerator,
-}
+import ./defects { Fraction, Kind, Scope, Table, max_denominator, max_numerator }
+import ./numbers { parse_fraction, parse_share, parse_whole, whole_in }
 import ./samples { Screen, Share, whole_share }
 import ./standards {
   BasisGrams, DefectLimit, Grade, MoistureRange, PesosPerKg, SizeLimit, Standard, max_basis_grams,
@@ -139,7 +137,6 @@ fn Draft.add_defect_limit(edit self, take scope: Scope, most: Str, grams: Str) f
   })
 }
 
-// Reads "8", "2.5" or "10/3".
 fn read_fraction(word: Str) -> Fraction fails Mistake {
   parse_fraction(word) else fail Mistake {
     message: "'{word}' isn't a number like 8, 2.5 or 1/3, or its numerator is over {max_numerator}"
@@ -147,43 +144,17 @@ fn read_fraction(word: Str) -> Fraction fails Mistake {
   }
 }
 
-fn parse_fraction(word: Str) -> Fraction? {
-  (above, below) = match word.cut('/') {
-    (top, some(bottom)) => (try parse_whole(top), try parse_whole(bottom))
-    (_, none) => (try parse_hundredths(word), 100)
-  }
-
-  if below == 0 { return none }
-
-  (numerator, denominator) = lowest_terms(above, below)
-  Fraction { numerator: try Numerator.of(numerator), denominator: try Denominator.of(denominator) }
-}
-
 fn read_share(word: Str) -> Share fails Mistake {
   parse_share(word) else fail Mistake { message: "'{word}' isn't a percentage from 0% to 100.00%" }
 }
-
-fn parse_share(word: Str) -> Share? { Share.of(try parse_hundredths(try word.strip_suffix("%"))) }
 
 fn read_price(word: Str) -> PesosPerKg fails Mistake { read_whole(word, 0, max_price) }
 fn read_screen(word: Str) -> Screen fails Mistake { read_whole(word, 1, 64) }
 fn read_grams(word: Str) -> BasisGrams fails Mistake { read_whole(word, 1, max_basis_grams) }
 
 fn read_whole(word: Str, least: Int, most: Int) -> Int fails Mistake {
-  claim if succeeds { least <= result <= most and parse_whole(word) == result }
+  claim if succeeds { least <= result <= most and whole_in(word) == result }
 
   if parse_whole(word) is some(number) and least <= number <= most { return number }
   fail Mistake { message: "'{word}' isn't a whole number from {least} to {most}" }
 }
-
-// More than two places are refused, even zeros, because in Colombia 1.000 is a thousand.
-fn parse_hundredths(word: Str) -> Size? {
-  (whole, after_point) = word.cut('.')
-  places = after_point else "00"
-  if places.size > 2 { return none }
-
-  scale = if places.size == 1 { 10 } else { 1 }
-  Size.of((try parse_whole(whole)) * 100 + (try parse_whole(places)) * scale)
-}
-
-fn parse_whole(word: Str) -> Size? { Size.of(try word.to_u64()) }

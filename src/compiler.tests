@@ -76,12 +76,6 @@ test mistake_in {
   "price 5"                          => "expected 'defect', 'grade', 'moisture', 'at least' or 'at most'"
 }
 
-test "a number that could be misread is refused" {
-  word =
-    each("", "-1", "+1", "1/0", "0/0", "1/", "/2", "1/2/3", "1.", "1.000", "1,5", "1e2", "100001")
-  expect parse_fraction(word) is none
-}
-
 test "a standard needs a grade above its limits" {
   expect compile("") fails BadStandard { message: "the standard has no grades", .. }
 

@@ -2,6 +2,8 @@
 //
 // Nothing here is rounded. A table splits a full defect into enough equal *parts* that every kind
 // of bean counts for a whole number of them: 15, if it has both thirds and fifths.
+part proofs/divisors
+
 import ./samples { Pile, Sample, max_count, max_readings }
 
 // With these limits, the parts in any sample fit in 64 bits.
@@ -68,31 +70,6 @@ fn least_common_multiple(a: Denominator, b: Denominator) -> Int {
   a * (b / b.gcd(a))
 }
 
-// a * b divides both multiple * a and multiple * b, so it divides multiple * gcd(a, b).
-proof fn divides_common_multiple(a: Denominator, b: Denominator, multiple: Denominator) {
-  require multiple % a == 0 and multiple % b == 0
-
-  claim multiple % (a * (b / b.gcd(a))) == 0
-
-  common = b.gcd(a)
-  scaled = (multiple * a).gcd(multiple * b)
-  prove (multiple * a) % multiple == 0 and (multiple * b) % multiple == 0
-  prove scaled % multiple == 0
-  factor = scaled / multiple
-  prove scaled == multiple * factor and factor > 0
-  prove a == factor * (multiple * a / scaled)
-  prove b == factor * (multiple * b / scaled)
-  prove a % factor == 0 and b % factor == 0
-  prove common % factor == 0
-  prove multiple * a == (a * b) * (multiple / b)
-  prove multiple * b == (a * b) * (multiple / a)
-  prove (multiple * a) % (a * b) == 0 and (multiple * b) % (a * b) == 0
-  prove scaled % (a * b) == 0
-  times = scaled / (a * b) * (common / factor)
-  prove multiple * common == a * b * times
-  prove multiple == a * (b / common) * times
-}
-
 pub fn Table.has_group(self, name: Str) -> Bool { @kinds.any((_, kind) => kind.group == name) }
 
 // Returns the parts that one bean of this kind counts for, which is 0 if it's outside the scope.
@@ -146,6 +123,14 @@ pub fn lowest_terms(above: Int, below: Int) -> (Int, Int) {
 
   claim result.0 >= 0 and result.1 > 0 and result.0 * below == above * result.1
   claim is_in_lowest_terms(result.0, result.1)
+  claim every other: Fraction {
+    if other.numerator * below == above * other.denominator
+        and is_in_lowest_terms(other.numerator, other.denominator) {
+      result.0 == other.numerator and result.1 == other.denominator
+    }
+  } by {
+    lowest_terms_are_unique(other, result.0, result.1)
+  }
 
   common = above.gcd(below)
   (numerator, denominator) = (above / common, below / common)
