@@ -1,0 +1,76 @@
+// Compares the library with the model, on standards of any shape: with none or several of each sort
+// of limit, in any order, and with numbers that are written in each way.
+import random { Rng }
+import ./model {
+  Allowance, Beans, Buyer, Class, Flaw, Limit, Number, compare, decimal_of, ratio, whole,
+}
+
+const screens: List<Int> = [14, 0, 64, 17, 1, 15]
+
+// Returns a number from `least` to `most`, with no decimal places, or one or two.
+fn draw_decimal(edit rng: Rng, least: Int, most: Int) -> Number {
+  places = rng.below(3)
+  digits = least * 10.pow(places) + rng.below((most - least) * 10.pow(places) + 1)
+  if places == 0 { whole(digits) } else { decimal_of(digits, places) }
+}
+
+fn draw_defects(edit rng: Rng, most: Int) -> Number {
+  if rng.below(2) == 0 { return draw_decimal(edit rng, 0, most) }
+  below = 1 + rng.below(12)
+  ratio(rng.below(most * below + 1), below)
+}
+
+fn draw_limit(edit rng: Rng, flaws: [Flaw]) -> Limit {
+  screen = rng.choice(screens.filter(screen => screen > 0)) else panic("there are screens")
+  grams = rng.choice([1, 100, 300, 350, 500, 1_000]) else panic("there are weights")
+  most = draw_defects(edit rng, 1 + grams / 10)
+  match rng.below(5) {
+    0 => :on_screen(draw_decimal(edit rng, 0, 100), screen)
+    1 => :under_screen(draw_decimal(edit rng, 0, 100), screen)
+    2 => :defects(Allowance { most, name: rng.choice(flaws)?.name, grams })
+    3 => :defects(Allowance { most, name: rng.choice(flaws)?.group, grams })
+    else => :defects(Allowance { most, grams })
+  }
+}
+
+fn draw_buyer(edit rng: Rng) -> Buyer {
+  flaws = List.filled_by(rng.below(8), at => Flaw {
+    name: "daño{at}",
+    worth: draw_defects(edit rng, 2),
+    group: if rng.below(3) == 0 { none } else { "grupo{rng.below(2)}" },
+  })
+
+  var grades = List<Class>(), price = 24_001
+  for _ in 0..=rng.below(5) {
+    var limits = List.filled_by(rng.below(6), _ => draw_limit(edit rng, flaws))
+    if rng.below(2) == 0 {
+      limits.push(:moisture(draw_decimal(edit rng, 9, 11), draw_decimal(edit rng, 11, 13)))
+    }
+
+    rng.shuffle(edit limits)
+    price -= 777 * rng.below(3)
+    grades.push(Class { price, limits })
+  }
+
+  Buyer { flaws, grades }
+}
+
+fn draw_beans(edit rng: Rng, kinds: Int) -> Beans {
+  var sieves = screens.map(screen => (screen, rng.below(2) * rng.below(150_000)))
+  sieves[rng.below(sieves.size)].1 += 1
+  piles = List.filled_by(kinds, _ => {
+    count = rng.below(40)
+    (count, count + rng.below(300 * count + 1))
+  })
+
+  Beans { moisture: 950 + rng.below(300), sieves, piles }
+}
+
+test "an appraisal by any standard agrees with the model" (seed: u64) {
+  var rng = random.new(seed)
+  buyer = draw_buyer(edit rng)
+  for _ in 0..5 {
+    beans = draw_beans(edit rng, buyer.flaws.size)
+    _ = compare(buyer, beans, rng.below(1_000_000), rng.below(100_000))
+  }
+}
