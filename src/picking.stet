@@ -62,7 +62,7 @@ fn pick_enough(sample: Sample, limits: [DefectLimit], defects: Table) -> Sample 
 
     broken =
       narrowest_first.first_where(limit => limit.excess_parts(left, defects) > 0) else return left
-    (at, beans) = choose_beans(left, broken.scope, broken.excess_parts(left, defects), defects)
+    (at, beans) = choose_beans(left, broken, broken.excess_parts(left, defects), defects)
     smaller = sample.piles[at].keeping(left.piles[at].count - beans)
     left = left.with_pile(at, smaller)
   }
@@ -77,28 +77,33 @@ fn breadth(scope: Scope, defects: Table) -> Int {
 }
 
 // Returns the position of the pile to pick from next, and how many of its beans to take.
-fn choose_beans(sample: Sample, scope: Scope, excess: Int, defects: Table) -> (Size, Int) {
-  proved require 0 < excess <= defects.parts_in(sample, scope)
+fn choose_beans(sample: Sample, limit: DefectLimit, excess: Int, defects: Table) -> (Size, Int) {
+  proved require 0 < excess <= defects.parts_in(sample, limit.scope)
 
   claim result.0 < sample.piles.size and 0 < result.1 <= sample.piles[result.0].count
 
-  var choice: (Size, Int)? = none, least_loss = 0.0
+  // These floats only order the choices. They never decide whether a limit is met.
+  allowed_per_milligram = F64(limit.most.numerator * defects.parts_per_defect)
+    / F64(limit.per_grams * 1000 * limit.most.denominator)
+
+  var choice: (Size, Int)? = none, most_help = 0.0
   for at, pile in sample.piles {
     invariant if choice is some((chosen, beans)) {
       chosen < at and 0 < beans <= sample.piles[chosen].count
     } else {
-      sample.piles[..at].sum(each => each.count * defects.parts_each(each.name, scope)) == 0
+      sample.piles[..at].sum(each => each.count * defects.parts_each(each.name, limit.scope)) == 0
     }
 
-    // A bean gets no credit for parts beyond the excess, so a chip can be preferred to a stone.
-    useful_parts = min(defects.parts_each(pile.name, scope), excess)
-    if pile.count == 0 or useful_parts == 0 { continue }
+    parts = defects.parts_each(pile.name, limit.scope)
+    if pile.count == 0 or parts == 0 { continue }
 
-    // This float only orders the choices. It never decides whether a limit is met.
-    loss = F64(pile.milligrams) / F64(pile.count * useful_parts)
-    if choice is none or loss < least_loss {
-      choice = (at, min(excess / useful_parts, pile.count))
-      least_loss = loss
+    // A bean takes its weight's share of the allowance with it, so it may help little or not at
+    // all. It gets no credit beyond the excess, so a chip can be preferred to a stone.
+    weight = F64(pile.milligrams) / F64(pile.count)
+    help = min(F64(parts) - weight * allowed_per_milligram, F64(excess))
+    if choice is none or help / weight > most_help {
+      choice = (at, min(max(excess / parts, 1), pile.count))
+      most_help = help / weight
     }
   }
 

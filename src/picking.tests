@@ -45,3 +45,16 @@ test "a limit takes only the beans that it counts" {
   expect picked(["0 primary"], piles) == [2, 0, 0]
   expect picked(["0"], piles) == [2, 9, 0]
 }
+
+test "one black bean goes instead of dozens that barely help" {
+  // An insect-damaged bean takes with it 0.0326 of the allowance, and sheds only 0.0333.
+  standard = compile("""
+    defect black counts 1
+    defect insect counts 1/30
+    grade A pays 1 per kg
+      at most 76 defects per 350 g
+    """)
+  sample = sample_of([(17, 329_010)], [("black", 74, 11_840), ("insect", 61, 9_150)])
+  left = pick(sample, standard.grades[0].defect_limits, standard.defects)
+  expect left.piles.map(pile => Int(pile.count)) == [73, 61]
+}

@@ -141,6 +141,6 @@ test "picking is nearly always the lightest of all, and never far from it" {
 
   // These are today's figures, so that a change can't make the plans worse unnoticed.
   expect losses.size == 2_210
-  expect losses.count(extra => extra > 0) <= 102
+  expect losses.count(extra => extra > 0) <= 97
   expect losses.all(extra => extra <= 335)
 }
