@@ -101,9 +101,13 @@ These hold for every compiled standard and every sample:
 
 - That a standard's text compiles to the limits that it states.
 - The C programs.
-- How close the picking is to the lightest of all. It isn't always the lightest: against a search of
-  every choice, it was in 95% of 2,210 small plans, and the worst lost 0.335 g more of its sample. So
-  a gain that's worth less than a bean or two of the sample can be missed.
+- How close the picking is to the lightest of all. It isn't always the lightest, and no bound is
+  proved, so a gain can be missed or understated. These are measured against an exact search:
+
+  | Made-up samples | Plans | The lightest | The worst lost this much more |
+  |-|-|-|-|
+  | 350 g, seven kinds, up to 80 beans of a kind | 10,262 | 88% | 0.212 g, or 0.06% of the lot |
+  | Under 17 g, three kinds, up to 5 beans of a kind | 2,210 | 95% | 0.335 g |
 
 Plans take each defective bean to weigh the average of its kind, and the lot to be like its sample.
 They have no safety margin, so weigh and grade the sorted lot before you pay for it.

@@ -1,5 +1,6 @@
 // Compares the library with the model, on samples so small that every picking can be tried.
 import random
+import ./best_picking { extra_loss }
 import ./model { Allowance, Beans, Buyer, Class, Flaw, Number, compare, part_of, ratio, whole }
 
 type Few = Int where 0 <= it <= 5
@@ -87,7 +88,9 @@ fn try_every_picking(buyer: Buyer, beans: Beans, rank: Int) -> Int {
 fn extra_losses(small: SmallBuyer, sample: SmallSample, lot_grams: Int, cost: Int) -> List<Int> {
   buyer = small.buyer()
   compare(buyer, sample.beans(), lot_grams, cost).map(sorting => {
-    try_every_picking(buyer, sorting.sieved, sorting.rank) - sorting.picked.weight()
+    extra = try_every_picking(buyer, sorting.sieved, sorting.rank) - sorting.picked.weight()
+    expect extra_loss(buyer, sorting) == extra  // The real lots rely on that quicker search.
+    extra
   })
 }
 
