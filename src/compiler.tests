@@ -1,3 +1,5 @@
+import ./defects { Fraction }
+
 fn fraction(numerator: Int, denominator: Int) -> Fraction { Fraction { numerator, denominator } }
 
 test "every sort of line is compiled" {
@@ -73,6 +75,10 @@ test mistake_in {
   "at least 95% on screen 0"         => "'0' isn't a whole number from 1 to 64"
   "at most 1 defect per 0 g"         => "'0' isn't a whole number from 1 to 100000"
   "at most 2 sour defects per 350 g" => "no defect or group above is named 'sour'"
+  "defect sour counts 1/0"           => "'1/0' isn't a number like 8, 2.5 or 1/3, or its numerator is over 100000 or its denominator over 1000000"
+  "defect sour"                      => "expected a line like 'defect broken counts 1/5 in minor'"
+  "moisture 10%"                     => "expected a line like 'moisture 10% to 12%'"
+  "at most 5% on screen 17"          => "expected a line like 'at least 95% on screen 17' or 'at most 8 defects per 350 g'"
   "price 5"                          => "expected 'defect', 'grade', 'moisture', 'at least' or 'at most'"
 }
 
