@@ -24,6 +24,8 @@ SPEC.md is silent on these. Each has the answer that the library gives today.
 7. **True reasons.** Good readings are never refused. If mine are, or I get no plan for a grade, the
    reason that I'm given is true.
 8. **Best price.** No other grade that my lot meets would pay me more.
+9. **As written.** The standard that grades my lot is the one that the buyer wrote. No line is
+   dropped, misread or given to another grade, and nothing is added.
 
 ## Other rules
 - A payment is rounded down to a peso, and what's left of a picked pile down to a milligram.

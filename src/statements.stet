@@ -5,6 +5,7 @@ import ./samples { Screen, Share, whole_share }
 import ./standards {
   BasisGrams, DefectLimit, MoistureRange, PesosPerKg, SizeLimit, max_basis_grams, max_price,
 }
+import ./wording { says, words_say }
 
 // What one line says. A blank one may have a comment.
 pub type Statement =
@@ -21,12 +22,23 @@ pub data Mistake { message: Text }
 const byte_order_mark = "\u{feff}"
 
 pub fn read_statement(bytes: [u8]) -> Statement fails Mistake {
+  // **As written.** A line is read as what it says, and is refused only if it says nothing.
+  claim if succeeds { says(bytes, result) }
+  claim every statement: Statement {
+    if says(bytes, statement) { succeeds and result == statement }
+  }
+
   line = bytes.utf8() else fail Mistake { message: "this line isn't UTF-8" }
   (before_comment, _) = line.trim_prefix(byte_order_mark).cut('#')
   read_words(before_comment.words().list())
 }
 
 fn read_words(words: [Str]) -> Statement fails Mistake {
+  claim if succeeds { words_say(words, result) }
+  claim every statement: Statement {
+    if words_say(words, statement) { succeeds and result == statement }
+  }
+
   match words {
     [] => :blank
     ["defect", name, "counts", worth] => :defect(name, Kind { worth: read_fraction(worth) })
@@ -92,6 +104,7 @@ fn read_grams(word: Str) -> BasisGrams fails Mistake { read_whole(word, 1, max_b
 
 fn read_whole(word: Str, least: Int, most: Int) -> Int fails Mistake {
   claim if succeeds { least <= result <= most and whole_in(word) == result }
+  claim if whole_in(word) is some(number) and least <= number <= most { succeeds }
 
   if parse_whole(word) is some(number) and least <= number <= most { return number }
   fail Mistake { message: "'{word}' isn't a whole number from {least} to {most}" }

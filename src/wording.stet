@@ -1,0 +1,70 @@
+// What the lines of a standard mean, as README.md gives it. The claims use this, and the code
+// doesn't.
+import ./numbers { says_fraction, says_share, whole_in }
+import ./samples { Sieve, sound_weight }
+import ./standards { DefectLimit, SizeLimit, satisfies_size }
+import ./statements { Statement }
+
+// **As written.** The line is one of the ways to write this statement.
+pub spec fn says(line: [u8], statement: Statement) -> Bool {
+  opaque
+  is_utf8(line) and words_say(words_in(line), statement)
+}
+
+// This leaves out a comment, and the mark that some editors put at the start of a file.
+pub spec fn words_in(line: [u8]) -> List<List<u8>> {
+  (line.strip_prefix("\u{feff}") else line).cut('#').0.word_list()
+}
+
+pub spec fn words_say(words: [[u8]], statement: Statement) -> Bool {
+  match statement {
+    :blank => words.size == 0
+    :defect(name, kind) => match words {
+      ["defect", named, "counts", worth] =>
+        named == name and says_fraction(worth, kind.worth) and kind.group is none
+      ["defect", named, "counts", worth, "in", group] =>
+        named == name and says_fraction(worth, kind.worth) and kind.group == group
+      else => false
+    }
+    :grade(name, price) => words is ["grade", _, .., "pays", pesos, "per", "kg"]
+      and name == words[1..words.size - 4].join(" ")
+      and whole_in(pesos) == price
+    :moisture(range) => words is ["moisture", driest, "to", wettest]
+      and says_share(driest, range.driest)
+      and says_share(wettest, range.wettest)
+    :size_limit(limit) => limit.screen > 0 and says_size_limit(words, limit)
+    :defect_limit(limit) => says_defect_limit(words, limit)
+  }
+}
+
+spec fn says_size_limit(words: [[u8]], limit: SizeLimit) -> Bool {
+  match words {
+    ["at", "least", share, "on", "screen", screen] =>
+      whole_in(screen) == limit.screen and says_share(share, limit.least_held)
+    ["at", "most", share, "under", "screen", screen] =>
+      whole_in(screen) == limit.screen and says_share(share, most_under(limit))
+    else => false
+  }
+}
+
+// The share that may pass through a limit's screen.
+spec fn most_under(limit: SizeLimit) -> Int { 10_000 - limit.least_held }
+
+// A limit that's written with `under screen` does limit the weight that passes through.
+pub proof fn under_screen_limits_the_small_beans(sieves: [Sieve], limit: SizeLimit) {
+  spec small = sieves.sum(sieve => if sieve.screen < limit.screen { sieve.milligrams } else { 0 })
+  claim satisfies_size(sieves, limit)
+    == (small * 10_000 <= most_under(limit) * sound_weight(sieves))
+}
+
+spec fn says_defect_limit(words: [[u8]], limit: DefectLimit) -> Bool {
+  match limit.scope {
+    :all_kinds => words is ["at", "most", most, "defects" | "defect", "per", grams, "g"]
+      and says_fraction(most, limit.most)
+      and whole_in(grams) == limit.per_grams
+    :named(name) => words is ["at", "most", most, named, "defects" | "defect", "per", grams, "g"]
+      and named == name
+      and says_fraction(most, limit.most)
+      and whole_in(grams) == limit.per_grams
+  }
+}
