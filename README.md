@@ -73,8 +73,11 @@ aborts the program unless the call is inside `coffee_TRY`. NOTES.md lists the nu
 
 ## What's proved
 
-These hold for every compiled standard and every sample:
+These hold for every standard and every sample:
 
+- A compiled standard has just the defects, grades, prices and limits that its text states, and each
+  limit belongs to the grade that it's written below. Decimals and fractions are read exactly, and
+  `under screen` limits the weight that passes through.
 - Readings are accepted exactly when they meet the rules in NOTES.md, and the sample is then just
   what was read. A refusal names a fault that they really have.
 - A lot is refused only for a weight or a sorting cost that's out of range, a defect that the standard
@@ -99,7 +102,7 @@ These hold for every compiled standard and every sample:
 
 ## What's only tested
 
-- That a standard's text compiles to the limits that it states.
+- Which standards are refused.
 - The C programs.
 - How close the picking is to the lightest of all. It isn't always the lightest, and no bound is
   proved, so a gain can be missed or understated. These are measured against an exact search:

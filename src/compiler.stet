@@ -1,5 +1,6 @@
 // Compiles the text of a buyer's standard. README.md describes the language.
 import ./defects { Kind, Table, max_denominator }
+import ./meaning { are_read_from, is_as_written }
 import ./standards {
   DefectLimit, Grade, MoistureRange, PesosPerKg, SizeLimit, Standard, prices_never_rise,
 }
@@ -14,9 +15,26 @@ type Draft { defects: Table, grades: List<Grade> }
 
 // Compiles a standard from its UTF-8 text. Any bytes are safe to pass.
 export fn compile(source: [u8]) -> Standard fails BadStandard {
+  // **As written.**
+  claim if succeeds {
+    any statements: [Statement] {
+      are_read_from(statements, source.parts('\n'))
+        and is_as_written(result.defects, result.grades, statements)
+    }
+  }
+
+  lines = source.split('\n').list()
   var draft = Draft { defects: Table(), grades: [] }
-  for index, line in source.split('\n').list() {
-    draft.add(read_statement(line)) catch mistake {
+  spec var above: List<Statement> = []
+  for index, line in lines {
+    invariant are_read_from(above, lines[..index])
+    invariant is_as_written(draft.defects, draft.grades, above)
+
+    {
+      statement = read_statement(line)
+      draft.add(statement)
+      spec above = above + [statement]
+    } catch mistake {
       fail BadStandard { line: index + 1, message: mistake.message }
     }
   }
@@ -29,6 +47,12 @@ export fn compile(source: [u8]) -> Standard fails BadStandard {
 }
 
 fn Draft.add(edit self, statement: Statement) fails Mistake {
+  claim every above: [Statement] {
+    if succeeds and is_as_written(old @defects, old @grades, above) {
+      is_as_written(@defects, @grades, above + [statement])
+    }
+  }
+
   match statement {
     :blank => {}
     :defect(name, kind) => @add_kind(name, kind)
