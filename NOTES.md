@@ -21,8 +21,8 @@ SPEC.md is silent on these. Each has the answer that the library gives today.
 4. **Honest loss.** A plan takes out only what my sample has, and I'm told all the weight that I lose.
 5. **No missed grade.** I get a plan for each better grade, unless no sorting could reach it.
 6. **Sorting pays.** I'm told to sort only if I end up with more money.
-7. **True reasons.** Good readings are never refused. If mine are, or I get no plan for a grade, the
-   reason that I'm given is true.
+7. **True reasons.** Good readings and good standards are never refused. If mine are, or I get no
+   plan for a grade, the reason that I'm given is true.
 8. **Best price.** No other grade that my lot meets would pay me more.
 9. **As written.** The standard that grades my lot is the one that the buyer wrote. No line is
    dropped, misread or given to another grade, and nothing is added.
@@ -34,6 +34,9 @@ SPEC.md is silent on these. Each has the answer that the library gives today.
 - Sorting doesn't change moisture, and drying is never planned. If both the moisture and the size
   of the beans rule a grade out, the moisture is the reason that's given.
 - A standard can ask for large beans, but can't set a largest size.
+- A standard needs a grade. It can't repeat the name of a grade or a defect, give a defect and a
+  group the same name, or give a grade two moisture ranges, or one with the wetter end first.
+- A limit on all defects, or on a group, also counts the kinds that are declared below it.
 - A sample is refused if it names a defect that the standard doesn't, even with a count of 0. Names
   have to match exactly. A defect that the sample leaves out wasn't found.
 - A sample is refused unless it has a reading, even of 0, for each screen that the standard names.
@@ -42,4 +45,5 @@ SPEC.md is silent on these. Each has the answer that the library gives today.
 - So that the arithmetic stays exact, these are the largest numbers that are accepted: screen 64; 100
   kinds of defect in a sample; 100,000 beans and 100 kg in a reading; a lot of 1,000 tonnes;
   1,000,000,000 pesos per kg; limits per 100,000 g; a numerator of 100,000; and 1,000,000 for a
-  denominator, or for the common denominator of a standard's defects.
+  denominator, or for the common denominator of a standard's defects. Those last are in lowest
+  terms, and the numbers as they're written can be up to 2^56.

@@ -78,6 +78,8 @@ These hold for every standard and every sample:
 - A compiled standard has just the defects, grades, prices and limits that its text states, and each
   limit belongs to the grade that it's written below. Decimals and fractions are read exactly, and
   `under screen` limits the weight that passes through.
+- A standard is accepted exactly when it has a grade, and each line is well formed and fits the lines
+  above it. If a line doesn't, the refusal gives the number of the first such line.
 - Readings are accepted exactly when they meet the rules in NOTES.md, and the sample is then just
   what was read. A refusal names a fault that they really have.
 - A lot is refused only for a weight or a sorting cost that's out of range, a defect that the standard
@@ -102,7 +104,7 @@ These hold for every standard and every sample:
 
 ## What's only tested
 
-- Which standards are refused.
+- The words of each message, and so which mistake a refused line is said to have.
 - The C programs.
 - How close the picking is to the lightest of all. It isn't always the lightest, and no bound is
   proved, so a gain can be missed or understated. These are measured against an exact search:

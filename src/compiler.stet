@@ -1,10 +1,13 @@
 // Compiles the text of a buyer's standard. README.md describes the language.
 import ./defects { Kind, Table, max_denominator }
-import ./meaning { are_read_from, is_as_written }
+import ./meaning {
+  are_good_lines, are_in_order, are_read_from, has_limit, is_as_written, may_follow, names_a_grade,
+}
 import ./standards {
   DefectLimit, Grade, MoistureRange, PesosPerKg, SizeLimit, Standard, prices_never_rise,
 }
 import ./statements { Mistake, Statement, read_statement }
+import ./wording { says }
 
 // The first mistake in a standard. Lines count from 1.
 pub data BadStandard { line: Int, message: Text }
@@ -15,12 +18,22 @@ type Draft { defects: Table, grades: List<Grade> }
 
 // Compiles a standard from its UTF-8 text. Any bytes are safe to pass.
 export fn compile(source: [u8]) -> Standard fails BadStandard {
+  spec written = source.parts('\n')
+
   // **As written.**
   claim if succeeds {
     any statements: [Statement] {
-      are_read_from(statements, source.parts('\n'))
+      are_read_from(statements, written)
         and is_as_written(result.defects, result.grades, statements)
     }
+  }
+
+  // **True reasons.** A good standard is never refused, and a refusal names the first bad line.
+  claim succeeds == (are_good_lines(written) and names_a_grade(written))
+  claim if fails bad and not are_good_lines(written) {
+    1 <= bad.line <= written.size
+      and are_good_lines(written[..bad.line - 1])
+      and not are_good_lines(written[..bad.line])
   }
 
   lines = source.split('\n').list()
@@ -29,6 +42,12 @@ export fn compile(source: [u8]) -> Standard fails BadStandard {
   for index, line in lines {
     invariant are_read_from(above, lines[..index])
     invariant is_as_written(draft.defects, draft.grades, above)
+    invariant are_in_order(above)
+    invariant every at in 0..index {
+      every other: Statement {
+        if says(lines[at], other) { other == above[at] }
+      }
+    }
 
     {
       statement = read_statement(line)
@@ -51,6 +70,10 @@ fn Draft.add(edit self, statement: Statement) fails Mistake {
     if succeeds and is_as_written(old @defects, old @grades, above) {
       is_as_written(@defects, @grades, above + [statement])
     }
+  }
+
+  claim every above: [Statement] {
+    if is_as_written(old @defects, old @grades, above) { succeeds == may_follow(statement, above) }
   }
 
   match statement {
@@ -94,6 +117,16 @@ fn Draft.add_grade(edit self, name: Str, price: PesosPerKg) fails Mistake {
 const outside_grade = "a limit has to come below its grade"
 
 fn Draft.set_moisture(edit self, range: MoistureRange) fails Mistake {
+  claim every above: [Statement] {
+    if is_as_written(old @defects, old @grades, above) {
+      succeeds == may_follow(:moisture(range), above)
+    }
+  }
+
+  prove if @grades.last() is some(last) and last.moisture is some(earlier) {
+    has_limit(last, :moisture(earlier))
+  }
+
   edit grade = @grades.last() else fail Mistake { message: outside_grade }
   if grade.moisture is not none {
     fail Mistake { message: "this grade already has a moisture range" }

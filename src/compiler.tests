@@ -1,4 +1,5 @@
 import ./defects { Fraction }
+import ./fixtures { sample_of }
 
 fn fraction(numerator: Int, denominator: Int) -> Fraction { Fraction { numerator, denominator } }
 
@@ -97,4 +98,15 @@ test "a file in Latin-1 is refused at its first accent" {
     line: 2,
     message: "this line isn't UTF-8",
   }
+}
+
+test "a limit on a group counts a kind that joins it further down" {
+  standard = compile("""
+    defect black counts 1 in primary
+    grade A pays 5 per kg
+      at most 0 primary defects per 350 g
+    defect sour counts 1 in primary
+    """)
+  expect standard.rank_of(sample_of([(17, 1_000)], [("sour", 0, 0)])) == 0
+  expect standard.rank_of(sample_of([(17, 1_000)], [("sour", 1, 150)])) is none
 }

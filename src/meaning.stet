@@ -1,5 +1,5 @@
 // What a standard's statements mean together. The claims use this, and the code doesn't.
-import ./defects { Table }
+import ./defects { Denominator, Kind, Table }
 import ./standards { Grade }
 import ./statements { Statement }
 import ./wording { says }
@@ -24,13 +24,15 @@ pub spec fn has_written_defects(defects: Table, statements: [Statement]) -> Bool
 }
 
 pub spec fn has_written_grades(grades: [Grade], statements: [Statement]) -> Bool {
-  grades.size == grades_in(statements) and every at, statement in statements {
-    if statement is :grade(name, price) {
-      grades.get(rank_at(statements, at)) is some(grade)
-        and grade.name == name
-        and grade.price == price
+  grades.size == grades_in(statements)
+    and (every grade in grades { statements.has(:grade(grade.name, grade.price)) })
+    and every at, statement in statements {
+      if statement is :grade(name, price) {
+        grades.get(rank_at(statements, at)) is some(grade)
+          and grade.name == name
+          and grade.price == price
+      }
     }
-  }
 }
 
 pub spec fn has_written_limits(grades: [Grade], statements: [Statement]) -> Bool {
@@ -69,4 +71,66 @@ pub spec fn has_limit(grade: Grade, statement: Statement) -> Bool {
     :defect_limit(limit) => grade.defect_limits.has(limit)
     :blank | :defect(_, _) | :grade(_, _) => false
   }
+}
+
+// **True reasons.** Each line says something, and may come after those above it.
+pub spec fn are_good_lines(lines: [[u8]]) -> Bool {
+  any statements: [Statement] {
+    are_read_from(statements, lines) and are_in_order(statements)
+  }
+}
+
+pub spec fn names_a_grade(lines: [[u8]]) -> Bool {
+  any line in lines {
+    any statement: Statement { statement is :grade(_, _) and says(line, statement) }
+  }
+}
+
+pub spec fn are_in_order(statements: [Statement]) -> Bool {
+  every at, statement in statements { may_follow(statement, statements[..at]) }
+}
+
+pub spec fn may_follow(statement: Statement, above: [Statement]) -> Bool {
+  opaque
+  match statement {
+    :blank => true
+    :defect(name, kind) => may_declare(name, kind, above)
+    :grade(name, price) => every earlier in above {
+      if earlier is :grade(other, other_price) { name != other and price <= other_price }
+    }
+    :moisture(_) => grades_in(above) > 0 and every at, earlier in above {
+      if earlier is :moisture(_) { rank_at(above, at) != grades_in(above) - 1 }
+    }
+    :size_limit(_) => grades_in(above) > 0
+    :defect_limit(limit) => grades_in(above) > 0
+      and if limit.scope is :named(name) {
+        declares_kind(above, name) or declares_group(above, name)
+      } else {
+        true
+      }
+  }
+}
+
+// A name stands for one kind or one group, and the kinds have a common denominator that's allowed.
+pub spec fn may_declare(name: Str, kind: Kind, above: [Statement]) -> Bool {
+  not declares_kind(above, name)
+    and not declares_group(above, name)
+    and not (kind.group is some(group) and (group == name or declares_kind(above, group)))
+    and any common: Denominator {
+      common % kind.worth.denominator == 0 and is_common_denominator(common, above)
+    }
+}
+
+pub spec fn is_common_denominator(common: Int, statements: [Statement]) -> Bool {
+  every statement in statements {
+    if statement is :defect(_, kind) { common % kind.worth.denominator == 0 }
+  }
+}
+
+pub spec fn declares_kind(statements: [Statement], name: Str) -> Bool {
+  any statement in statements { statement is :defect(declared, _) and declared == name }
+}
+
+pub spec fn declares_group(statements: [Statement], name: Str) -> Bool {
+  any statement in statements { statement is :defect(_, kind) and kind.group == name }
 }
