@@ -100,7 +100,7 @@ These hold for every standard and every sample:
   be put back.
 - Sorting is advised exactly when one of the plans raises the payment by more than sorting costs,
   and the advised plan pays at least as much as the others.
-- Nothing overflows or panics, and an appraisal always ends.
+- Nothing overflows or panics, and compiling and appraising always end.
 
 ## What's only tested
 

@@ -1,12 +1,14 @@
 // Grades a coffee sample by a buyer's standard, and works out whether sorting the lot would pay.
 // C can call each `export fn` here and in the modules under src/.
-import ./src/compiler
+import ./src/compiler { compile }
+import ./src/meaning { are_read_from, rank_at }
 import ./src/plans { Outcome, is_right_outcome, plan_for }
 import ./src/quotes {
   Offer, Quote, is_offer_in, is_right_quote, is_right_refusal, max_lot_grams, offer_at, quote,
 }
 import ./src/samples { Sample, whole_weight }
-import ./src/standards { Refusal, Standard, is_gradable }
+import ./src/standards { Refusal, Standard, is_gradable, satisfies_defects, satisfies_size }
+import ./src/statements { Statement }
 
 // A panic would end the station's program.
 must not panic
@@ -126,5 +128,27 @@ pub proof fn coming_back_is_as_promised(
     (again.grade is some(grade) and grade.rank <= upgrade.target.rank)
       and again.payment == plan.quote.payment
       and (before.advice?.upgrade != at or again.payment - sorting_cost > before.quote.payment)
+  }
+}
+
+// From a standard's text to the ticket: a buyer never pays for a grade if the sample breaks a limit
+// that's written below that grade's name.
+pub proof fn every_written_limit_is_met(source: [u8], sample: Sample, lot_grams: Int) {
+  claim if compile(source) returns standard
+      and quote(standard, sample, lot_grams) returns quoted
+      and quoted.grade is some(grade) {
+    any statements: [Statement] {
+      are_read_from(statements, source.parts('\n')) and every at, statement in statements {
+        if rank_at(statements, at) == grade.rank {
+          match statement {
+            :grade(name, price) => grade.name == name and quoted.payment == lot_grams * price / 1000
+            :moisture(range) => range.driest <= sample.moisture <= range.wettest
+            :size_limit(limit) => satisfies_size(sample.sieves, limit)
+            :defect_limit(limit) => satisfies_defects(sample, limit, standard.defects)
+            :blank | :defect(_, _) => true
+          }
+        }
+      }
+    }
   }
 }

@@ -20,6 +20,8 @@ type Draft { defects: Table, grades: List<Grade> }
 export fn compile(source: [u8]) -> Standard fails BadStandard {
   spec written = source.parts('\n')
 
+  claim terminates
+
   // **As written.**
   claim if succeeds {
     any statements: [Statement] {
