@@ -99,7 +99,8 @@ These hold for every standard and every sample:
 - No other sieving meets the size limits and loses less. No single bean that a plan picks out could
   be put back.
 - Sorting is advised exactly when one of the plans raises the payment by more than sorting costs,
-  and the advised plan pays at least as much as the others.
+  and the advised plan pays at least as much as the others. Of two that pay the same, it's the one
+  for the better grade.
 - Nothing overflows or panics, and compiling and appraising always end.
 
 ## What's only tested

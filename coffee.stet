@@ -79,7 +79,6 @@ export fn appraise(
   Appraisal { quote: unsorted, upgrades, advice }
 }
 
-// Of two plans that pay the same, this chooses the one for the better grade.
 fn advise(upgrades: [Upgrade], unsorted: Quote, sorting_cost: Int) -> Advice? {
   require sorting_cost >= 0
 
@@ -105,6 +104,13 @@ spec fn is_best_advice(advice: Advice?, upgrades: [Upgrade], break_even: Int) ->
     upgrade = upgrades.get(chosen.upgrade) else return false
     :planned(advised) = upgrade.outcome else return false
     if chosen.gain <= 0 or advised.quote.payment != break_even + chosen.gain { return false }
+
+    // Of two plans that pay the same, the better grade's is advised.
+    if any better in upgrades[..chosen.upgrade] {
+      better.outcome is :planned(plan) and plan.quote.payment == advised.quote.payment
+    } {
+      return false
+    }
   }
 
   every other in upgrades {
