@@ -30,6 +30,9 @@ expect 's/sorting .*/sorting 1067996/' 0 "sort for Excelso, and gain 1 pesos"
 expect 's/sorting .*/sorting 1067997/' 0 "Advice: don't sort"
 expect 's/moisture .*/moisture 1201/' 0 "the coffee is too wet"
 expect 's/moisture .*/moisture 899/' 0 "500.000 kg with no grade"
+expect 's/moisture .*/moisture 999/' 0 "the coffee is too dry"
+expect '/shell/d' 0 "Sample: 349.370 g with 21 full defects"
+expect '/black/d; /sour/d; /stone/d; /broken/d; /insect/d; s/shell .*/shell 2 180/' 0 "with 0 2/3 full"
 expect 's/sieve 17 .*/sieve 17 0/' 0 "no beans are large enough"
 expect '/moisture/d' 1 "the moisture isn't between 0% and 100%"
 expect '/lot/d' 1 "the lot has to weigh from 0 to 1,000 tonnes"
@@ -38,3 +41,11 @@ expect 's/sieve 0 .*/sieve 0 -20/' 1 "sieve reading 4 has an impossible screen o
 expect 's/black/blak/' 1 "the standard has no defect named 'blak'"
 expect 's/black/da\xf1ado/' 1 "are they UTF-8?"
 expect 's/1120/11.2/' 1 "can't read '11.2' as a whole number"
+
+# A mistake in the standard is reported with its line, and no ticket is printed.
+sed 's/pays 22500/pays 24001/' hosts/c/mirador.standard > dist/bad.standard
+status=0
+dist/station dist/bad.standard < hosts/c/lot.txt > dist/refusal.txt 2>&1 || status=$?
+test "$status" = 1
+echo "station: dist/bad.standard:17: grades go from best to worst, but this pays more than 'Supremo'" |
+  diff - dist/refusal.txt
