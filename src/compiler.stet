@@ -125,6 +125,7 @@ fn Draft.set_moisture(edit self, range: MoistureRange) fails Mistake {
     }
   }
 
+  // A range that the grade already has came from a line above.
   prove if @grades.last() is some(last) and last.moisture is some(earlier) {
     has_limit(last, :moisture(earlier))
   }

@@ -139,11 +139,7 @@ pub fn lowest_terms(above: Int, below: Int) -> (Int, Int) {
   prove every factor: Int {
     if factor > 1 and numerator % factor == 0 and denominator % factor == 0 { false }
   } by {
-    prove above == factor * common * (numerator / factor)
-    prove below == factor * common * (denominator / factor)
     prove above % (factor * common) == 0 and below % (factor * common) == 0
-    prove factor * common <= below
-    prove common % (factor * common) == 0
   }
 
   (numerator, denominator)

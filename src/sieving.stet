@@ -43,7 +43,6 @@ fn most_that_can_stay(sample: Sample, limits: [SizeLimit]) -> Int {
   var most = sample.sound_milligrams()
   for at, limit in limits {
     invariant is_most_that_can_stay(most, sample.sieves, limits[..at])
-    invariant (most == 0) == lacks_large_beans(sample.sieves, limits[..at])
 
     if limit.least_held > 0 {
       most = min(most, sample.milligrams_held_by(limit.screen) * whole_share / limit.least_held)

@@ -10,10 +10,7 @@ proof fn divides_common_multiple(a: Denominator, b: Denominator, multiple: Denom
   common = b.gcd(a)
   scaled = (multiple * a).gcd(multiple * b)
   gcd_scales(a, b, multiple)
-  prove multiple * a == (a * b) * (multiple / b)
-  prove multiple * b == (a * b) * (multiple / a)
   prove (multiple * a) % (a * b) == 0 and (multiple * b) % (a * b) == 0
-  prove scaled % (a * b) == 0
   times = scaled / (a * b) * (common * multiple / scaled)
   prove multiple * common == a * b * times
   prove multiple == a * (b / common) * times
@@ -33,16 +30,16 @@ proof fn lowest_terms_are_unique(fraction: Fraction, above: Int, below: Int) {
   prove top * rest == bottom * (above - top * (below / bottom))
   prove (top * rest) % bottom == 0
   if rest > 0 {
+    // The two have no common factor, so `bottom` would have to divide `rest`, which is smaller.
     prove top.gcd(bottom) == 1
     gcd_scales(top, bottom, rest)
-    prove (bottom * rest) % bottom == 0
-    prove (top * rest).gcd(bottom * rest) % bottom == 0
     prove rest % bottom == 0
   }
 
   times = below / bottom
-  prove below == bottom * times and above == top * times
   prove below % times == 0 and above % times == 0
+
+  // They're in their lowest terms too.
   prove times == 1
 }
 
@@ -53,13 +50,7 @@ proof fn gcd_scales(a: Int, b: Denominator, scale: Denominator) {
   claim (b.gcd(a) * scale) % (a * scale).gcd(b * scale) == 0
 
   scaled = (a * scale).gcd(b * scale)
-  prove (a * scale) % scale == 0 and (b * scale) % scale == 0
-  prove scaled % scale == 0
   factor = scaled / scale
   prove scaled == scale * factor and factor > 0
-  prove a == factor * (a * scale / scaled)
-  prove b == factor * (b * scale / scaled)
   prove a % factor == 0 and b % factor == 0
-  prove b.gcd(a) % factor == 0
-  prove b.gcd(a) * scale == scaled * (b.gcd(a) / factor)
 }
