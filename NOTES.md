@@ -10,6 +10,8 @@ SPEC.md is silent on these. Each has the answer that the library gives today.
   lot, and may give 0. It's the same for every plan.
 - **What is a lot with no grade worth?** Nothing. A buyer who takes any coffee can end the standard
   with a grade that has no limits.
+- **Does a plan have to lose the least weight of all?** No. Its sieving does, but its picking may
+  lose a little more than it has to, since finding the best is a knapsack problem.
 
 ## Rules that must always hold
 1. **Every limit.** My lot gets a grade only if it meets every limit of that grade, and it gets the

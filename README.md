@@ -103,8 +103,19 @@ These hold for every standard and every sample:
   for the better grade.
 - Nothing overflows or panics, and compiling and appraising always end.
 
+The proofs stop at these points:
+
+- What a standard's text means, and which lines are well formed, is written out in
+  [src/wording.stet](src/wording.stet), [src/meaning.stet](src/meaning.stet) and the end of
+  [src/numbers.stet](src/numbers.stet). Nothing proves that those say what this page does.
+- They cover the Stet code, and rely on the claims of Stet's own library. They don't cover passing
+  values to and from C, a lack of memory, or how long a call takes.
+
 ## What's only tested
 
+- That a standard means what this page says, against a separate model on standards of many shapes.
+- That the largest price, screen, weight and fraction that a standard can have are those in NOTES.md.
+  The claims take them from the code's types.
 - The words of each message, and so which mistake a refused line is said to have.
 - The C programs.
 - How close the picking is to the lightest of all. It isn't always the lightest, and no bound is
