@@ -47,6 +47,21 @@ test "a file from a Windows editor is accepted" {
   expect standard.grades[0].moisture == MoistureRange { driest: 100, wettest: 200 }
 }
 
+test "a limit can't be lost in a comment that ends in some other line break" {
+  line_break = each("\r", "\u{b}", "\u{c}", "\u{85}", "\u{2028}", "\u{2029}")
+  expect compile(
+    "grade A pays 5 per kg\n# Dry coffee only{line_break}moisture 1% to 2%\n"
+  ) fails BadStandard {
+    line: 2,
+    message: "this line has a line break in it that isn't LF or CR LF",
+  }
+}
+
+test "lines that have run together aren't taken for a grade's name" {
+  lines = ["grade A pays 9 per kg", "moisture 1% to 2%", "grade B pays 5 per kg"]
+  expect compile(lines.join(each("\r", " ", "; ", ""))) fails BadStandard { line: 1, .. }
+}
+
 // Returns the message for a line that comes after three good ones.
 fn mistake_in(line: Str) -> Text {
   start = "defect black counts 1/11 in primary\ngrade A pays 100 per kg\nmoisture 1% to 2%\n"
