@@ -8,7 +8,13 @@ import ./statements { Statement }
 // **As written.** The line is one of the ways to write this statement.
 pub spec fn says(line: [u8], statement: Statement) -> Bool {
   opaque
-  is_utf8(line) and words_say(words_in(line), statement)
+  is_utf8(line) and is_one_line(line.trim()) and words_say(words_in(line), statement)
+}
+
+// With LF, these are all the characters at which Unicode has an editor start a new line.
+pub spec fn is_one_line(text: [u8]) -> Bool {
+  (every byte in text { not 0x0b <= byte <= 0x0d })
+    and not (text.contains("\u{85}") or text.contains("\u{2028}") or text.contains("\u{2029}"))
 }
 
 // This leaves out a comment, and the mark that some editors put at the start of a file.
@@ -28,6 +34,7 @@ pub spec fn words_say(words: [[u8]], statement: Statement) -> Bool {
     }
     :grade(name, price) => words is ["grade", _, .., "pays", pesos, "per", "kg"]
       and name == words[1..words.size - 4].join(" ")
+      and not name.contains(" per kg")  // A line states only one price.
       and whole_in(pesos) == price
     :moisture(range) => words is ["moisture", driest, "to", wettest]
       and says_share(driest, range.driest)
