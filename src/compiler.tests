@@ -47,6 +47,11 @@ test "a file from a Windows editor is accepted" {
   expect standard.grades[0].moisture == MoistureRange { driest: 100, wettest: 200 }
 }
 
+test "a line break that hides nothing is accepted" {
+  ending = each("\r\r\n", "\n\r", "\n\u{c}\n")
+  expect compile("grade A pays 5 per kg # Best{ending}grade B pays 4 per kg\r").grades.size == 2
+}
+
 test "a limit can't be lost in a comment that ends in some other line break" {
   line_break = each("\r", "\u{b}", "\u{c}", "\u{85}", "\u{2028}", "\u{2029}")
   expect compile(
@@ -84,6 +89,8 @@ test mistake_in {
   "grade B pays 100 per kg"          => "accepted"
   "grade B pays 24.000 per kg"       => "'24.000' isn't a whole number from 0 to 1000000000"
   "grade pays 90 per kg"             => "expected a line like 'grade Supremo pays 24000 per kg'"
+  "grade B 9 per kg pays 5 per kg"   => "each grade needs a line of its own"
+  "grade Pays de pays pays 9 per kg" => "accepted"
   "moisture 12% to 10%"              => "the lower moisture has to come first"
   "moisture 10% to 12%"              => "this grade already has a moisture range"
   "at least 100.01% on screen 17"    => "'100.01%' isn't a percentage from 0% to 100.00%"

@@ -21,6 +21,10 @@ pub data Mistake { message: Text }
 
 const byte_order_mark = "\u{feff}"
 
+// An editor may show what follows one of these as a line of its own. If it were read as part of a
+// comment or a name, the buyer would see a limit that doesn't apply.
+const other_line_breaks: [Str; 6] = ["\r", "\u{b}", "\u{c}", "\u{85}", "\u{2028}", "\u{2029}"]
+
 pub fn read_statement(bytes: [u8]) -> Statement fails Mistake {
   // **As written.** A line is read as what it says, and is refused only if it says nothing.
   claim if succeeds { says(bytes, result) }
@@ -29,6 +33,10 @@ pub fn read_statement(bytes: [u8]) -> Statement fails Mistake {
   }
 
   line = bytes.utf8() else fail Mistake { message: "this line isn't UTF-8" }
+  if other_line_breaks.any(line_break => bytes.trim().contains(line_break)) {
+    fail Mistake { message: "this line has a line break in it that isn't LF or CR LF" }
+  }
+
   (before_comment, _) = line.trim_prefix(byte_order_mark).cut('#')
   read_words(before_comment.words().list())
 }
@@ -46,7 +54,7 @@ fn read_words(words: [Str]) -> Statement fails Mistake {
       :defect(name, Kind { worth: read_fraction(worth), group })
     }
     ["grade", _, .., "pays", price, "per", "kg"] => {
-      :grade(words[1..words.size - 4].join(" "), read_price(price))
+      grade(words[1..words.size - 4].join(" "), read_price(price))
     }
     ["moisture", driest, "to", wettest] => moisture(read_share(driest), read_share(wettest))
     ["at", "least", share, "on", "screen", screen] => size_limit(screen, read_share(share))
@@ -69,6 +77,15 @@ table usage(first_word: Str) -> Str {
   "moisture" => "a line like 'moisture 10% to 12%'"
   "at"       => "a line like 'at least 95% on screen 17' or 'at most 8 defects per 350 g'"
   else       => "'defect', 'grade', 'moisture', 'at least' or 'at most'"
+}
+
+fn grade(take name: Text, price: PesosPerKg) -> Statement fails Mistake {
+  // A name can be any words, so it would swallow the limits of lines that have run together.
+  if name.contains(" per kg") {
+    fail Mistake { message: "each grade needs a line of its own" }
+  }
+
+  :grade(name, price)
 }
 
 fn moisture(driest: Share, wettest: Share) -> Statement fails Mistake {
