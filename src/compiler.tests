@@ -132,3 +132,9 @@ test "a limit on a group counts a kind that joins it further down" {
   expect standard.rank_of(sample_of([(17, 1_000)], [("sour", 0, 0)])) == 0
   expect standard.rank_of(sample_of([(17, 1_000)], [("sour", 1, 150)])) is none
 }
+
+test "a kind can't slip out of its group by a name that only looks the same" {
+  group = each("Daño", "daño\u{a0}", "dan\u{303}o", "da\u{200b}ño", "\u{feff}daño")
+  source = "defect black counts 1 in daño\ndefect sour counts 1 in {group}\ngrade A pays 5 per kg"
+  expect compile("{source}\nat most 0 daño defects per 350 g") fails BadStandard { line: 2, .. }
+}
