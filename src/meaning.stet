@@ -1,5 +1,6 @@
 // What a standard's statements mean together. The claims use this, and the code doesn't.
 import ./defects { Denominator, Kind, Table }
+import ./names { are_lookalikes }
 import ./standards { Grade }
 import ./statements { Statement }
 import ./wording { says }
@@ -116,6 +117,7 @@ pub spec fn may_declare(name: Str, kind: Kind, above: [Statement]) -> Bool {
   not declares_kind(above, name)
     and not declares_group(above, name)
     and not (kind.group is some(group) and (group == name or declares_kind(above, group)))
+    and not (kind.group is some(group) and declares_lookalike(above, group))
     and any common: Denominator {
       common % kind.worth.denominator == 0 and is_common_denominator(common, above)
     }
@@ -133,4 +135,11 @@ pub spec fn declares_kind(statements: [Statement], name: Str) -> Bool {
 
 pub spec fn declares_group(statements: [Statement], name: Str) -> Bool {
   any statement in statements { statement is :defect(_, kind) and kind.group == name }
+}
+
+// **As written.** What a buyer would read as one group is never two.
+pub spec fn declares_lookalike(statements: [Statement], group: Str) -> Bool {
+  any statement in statements {
+    statement is :defect(_, kind) and kind.group is some(other) and are_lookalikes(group, other)
+  }
 }
