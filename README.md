@@ -116,6 +116,7 @@ The proofs stop at these points:
 - That a standard means what this page says, against a separate model on standards of many shapes.
 - That the largest price, screen, weight and fraction that a standard can have are those in NOTES.md.
   The claims take them from the code's types.
+- Which names of groups look alike. The claims share that comparison with the code.
 - The words of each message, and so which mistake a refused line is said to have.
 - The C programs.
 - How close the picking is to the lightest of all. It isn't always the lightest, and no bound is

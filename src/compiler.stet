@@ -3,6 +3,7 @@ import ./defects { Kind, Table, max_denominator }
 import ./meaning {
   are_good_lines, are_in_order, are_read_from, has_limit, is_as_written, may_follow, names_a_grade,
 }
+import ./names { are_lookalikes }
 import ./standards {
   DefectLimit, Grade, MoistureRange, PesosPerKg, SizeLimit, Standard, prices_never_rise,
 }
@@ -94,6 +95,11 @@ fn Draft.add_kind(edit self, name: Str, take kind: Kind) fails Mistake {
     fail Mistake { message: "'{group}' is a defect, so it can't be a group" }
   }
 
+  // A limit on one of the two groups wouldn't count the other's kinds.
+  if kind.group is some(group) and @has_group_like(group) {
+    fail Mistake { message: "'{group}' looks like a group above, but isn't typed the same way" }
+  }
+
   if not @defects.add(name, kind) {
     fail Mistake { message: "the defects' common denominator is over {max_denominator}" }
   }
@@ -101,6 +107,10 @@ fn Draft.add_kind(edit self, name: Str, take kind: Kind) fails Mistake {
 
 fn Draft.is_declared(self, name: Str) -> Bool {
   @defects.kinds.has(name) or @defects.has_group(name)
+}
+
+fn Draft.has_group_like(self, group: Str) -> Bool {
+  @defects.kinds.any((_, kind) => kind.group is some(other) and are_lookalikes(group, other))
 }
 
 fn Draft.add_grade(edit self, name: Str, price: PesosPerKg) fails Mistake {

@@ -83,6 +83,8 @@ test mistake_in {
   "defect primary counts 1"          => "'primary' is already declared"
   "defect sour counts 1 in black"    => "'black' is a defect, so it can't be a group"
   "defect sour counts 1 in sour"     => "'sour' is a defect, so it can't be a group"
+  "defect a counts 1 in PRIMARY"     => "'PRIMARY' looks like a group above, but isn't typed the same way"
+  "defect a counts 1 in primáry"     => "accepted"
   "defect sour counts 1/99991"       => "the defects' common denominator is over 1000000"
   "grade A pays 90 per kg"           => "there's already a grade named 'A'"
   "grade B pays 101 per kg"          => "grades go from best to worst, but this pays more than 'A'"
