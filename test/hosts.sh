@@ -42,6 +42,11 @@ expect 's/black/blak/' 1 "the standard has no defect named 'blak'"
 expect 's/black/da\xf1ado/' 1 "are they UTF-8?"
 expect 's/1120/11.2/' 1 "can't read '11.2' as a whole number"
 
+# No reading is lost to a later one, or behind a zero byte.
+expect 's/moisture .*/moisture 1400\nmoisture 1120/' 1 "line 4 repeats 'moisture'"
+expect 's/defect black/\x00&/' 1 "line 8 isn't a reading"
+expect 's/lot 500/&\x00/' 1 "line 1 isn't a reading"
+
 # A mistake in the standard is reported with its line, and no ticket is printed.
 sed 's/pays 22500/pays 24001/' hosts/c/mirador.standard > dist/bad.standard
 status=0
