@@ -47,6 +47,16 @@ expect 's/moisture .*/moisture 1400\nmoisture 1120/' 1 "line 4 repeats 'moisture
 expect 's/defect black/\x00&/' 1 "line 8 isn't a reading"
 expect 's/lot 500/&\x00/' 1 "line 1 isn't a reading"
 
+# That goes for every sort of line, and wherever the zero byte is.
+at=0
+while read -r line; do
+  at=$((at + 1))
+  expect "${at}p" 1 "repeats"
+  for column in $(seq 0 ${#line}); do
+    expect "${at}s/^.\{$column\}/&\x00/" 1 "line $at isn't a reading"
+  done
+done < hosts/c/lot.txt
+
 # A mistake in the standard is reported with its line, and no ticket is printed.
 sed 's/pays 22500/pays 24001/' hosts/c/mirador.standard > dist/bad.standard
 status=0
