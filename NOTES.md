@@ -48,6 +48,8 @@ SPEC.md is silent on these. Each has the answer that the library gives today.
 - A sample is refused unless it has a reading, even of 0, for each screen that the standard names.
 - A sample needs some sound beans, can't repeat a screen or a defect, and each of its defective beans
   has to weigh at least a milligram.
+- The example station refuses readings that give the lot, the cost of sorting or the moisture twice,
+  or that have a zero byte.
 - So that the arithmetic stays exact, these are the largest numbers that are accepted: screen 64; 100
   kinds of defect in a sample; 100,000 beans and 100 kg in a reading; a lot of 1,000 tonnes;
   1,000,000,000 pesos per kg; limits per 100,000 g; a numerator of 100,000; and 1,000,000 for a

@@ -23,6 +23,7 @@
 
 typedef struct {
   int64_t lot_grams, sorting_cost, moisture;
+  bool has_lot_grams, has_sorting_cost, has_moisture;
   coffee_SieveReading sieves[coffee_max_readings];
   coffee_DefectReading defects[coffee_max_readings];
   size_t sieve_count, defect_count;
@@ -59,8 +60,15 @@ static int64_t number(const char *word) {
   return value;
 }
 
+// Returns the number on a line that can only be given once, since a second would replace it.
+static int64_t only_number(char **words, bool *is_given, int at) {
+  if (*is_given) errx(1, "line %d repeats '%s'", at, words[0]);
+  *is_given = true;
+  return number(words[1]);
+}
+
 // Returns false if the line isn't a reading.
-static bool add_reading(Readings *readings, char *line) {
+static bool add_reading(Readings *readings, char *line, int at) {
   const char *blank = " \t\r\n";
   char *words[5];
   int count = 0;
@@ -69,11 +77,11 @@ static bool add_reading(Readings *readings, char *line) {
   }
 
   if (count == 2 && !strcmp(words[0], "lot")) {
-    readings->lot_grams = number(words[1]);
+    readings->lot_grams = only_number(words, &readings->has_lot_grams, at);
   } else if (count == 2 && !strcmp(words[0], "sorting")) {
-    readings->sorting_cost = number(words[1]);
+    readings->sorting_cost = only_number(words, &readings->has_sorting_cost, at);
   } else if (count == 2 && !strcmp(words[0], "moisture")) {
-    readings->moisture = number(words[1]);
+    readings->moisture = only_number(words, &readings->has_moisture, at);
   } else if (count == 3 && !strcmp(words[0], "sieve")) {
     if (readings->sieve_count == coffee_max_readings) errx(1, "there are too many sieves");
     readings->sieves[readings->sieve_count++] =
@@ -95,8 +103,10 @@ static Readings read_readings(void) {
   Readings readings = {.lot_grams = -1, .moisture = -1};
   char *line = NULL;
   size_t capacity = 0;
-  for (int at = 1; getline(&line, &capacity, stdin) >= 0; at++) {
-    if (!add_reading(&readings, line)) errx(1, "line %d isn't a reading", at);
+  ssize_t size;
+  for (int at = 1; (size = getline(&line, &capacity, stdin)) >= 0; at++) {
+    bool has_zero = memchr(line, 0, (size_t)size);  // It would hide the rest of the line.
+    if (has_zero || !add_reading(&readings, line, at)) errx(1, "line %d isn't a reading", at);
   }
   if (ferror(stdin)) err(1, "readings");
   free(line);
