@@ -115,6 +115,14 @@ static void test_bad_input_comes_back_as_a_failure(void) {
   coffee_drop_Standard(&standard);
 }
 
+static void test_a_name_in_latin_1_comes_back_as_a_failure(void) {
+  coffee_SieveReading sieve = {.screen = 17, .milligrams = 1000};
+  coffee_DefectReading damaged = {.name = text("da\361ado"), .count = 1, .milligrams = 150};
+  coffee_SampleOrBadSample made = coffee_Sample_new(1100, (coffee_SieveReadingSlice){&sieve, 1},
+                                                    (coffee_DefectReadingSlice){&damaged, 1});
+  assert(made.kind == coffee_SampleOrBadSample_failed);
+}
+
 // Every screen and pile is full, and the fractions, the price and the lot are as large as allowed.
 static void test_the_largest_input(void) {
   enum { screens = 65, kinds = coffee_max_readings, grades = 100 };
@@ -161,5 +169,6 @@ static void test_the_largest_input(void) {
 int main(void) {
   test_threads_share_a_standard();
   test_bad_input_comes_back_as_a_failure();
+  test_a_name_in_latin_1_comes_back_as_a_failure();
   test_the_largest_input();
 }
