@@ -4,6 +4,13 @@ set -eu
 
 stet build --lib c coffee.stet -o dist/c
 
+# An argument that's tested at the entry point aborts the program if it's bad. Only the `self` of a
+# message may be, since the library made that. Whatever the station makes has to get a failure.
+grep -q 'tests `self` in its entry point' dist/c/coffee.h
+if grep 'in its entry point' dist/c/coffee.h | grep -v 'message may stop: tests `self`'; then
+  exit 1
+fi
+
 build() {
   cc -O2 -Wall -Wextra -Werror -iquote dist/c "hosts/c/$1.c" dist/c/coffee_rt.c \
     dist/c/libcoffee.a -pthread -o "dist/$1"
