@@ -68,8 +68,8 @@ function if it has one. A plan holds the sample that it leaves, which you can pa
 Threads can share a standard. dist/c/coffee.h documents the types, and
 [hosts/c/station.c](hosts/c/station.c) is a caller to start from.
 
-A bad number comes back as a failure. But a defect's name that isn't UTF-8, or a lack of memory,
-aborts the program unless the call is inside `coffee_TRY`. NOTES.md lists the numbers' ranges.
+A bad number, or a name that isn't UTF-8, comes back as a failure. But a lack of memory aborts the
+program unless the call is inside `coffee_TRY`. NOTES.md lists the numbers' ranges.
 
 ## What's proved
 

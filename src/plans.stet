@@ -2,11 +2,13 @@
 import ./picking { has_none_to_spare, pick }
 import ./quotes { LotGrams, Quote, is_right_quote, quote_checked_lot }
 import ./samples {
-  DefectReading, Sample, Sieve, SieveReading, is_picked_from, is_sieved_from, sound_weight,
-  whole_weight,
+  Sample, Sieve, SieveReading, is_picked_from, is_sieved_from, sound_weight, whole_weight,
 }
 import ./sieving { is_good_sieving, lacks_large_beans, sieve }
 import ./standards { Grade, Standard, satisfies, satisfies_moisture }
+
+// The beans that go from one pile, and what they weigh together.
+pub data PickedBeans { name: Text, count: Int, milligrams: Int }
 
 // What to take out of the sample. The lot is sorted in the same proportions.
 pub data Plan {
@@ -14,7 +16,7 @@ pub data Plan {
   sieve_out: List<SieveReading>,
   // The beans to take from each of the sample's piles, in the order that they were read. Some may
   // be 0.
-  pick_out: List<DefectReading>,
+  pick_out: List<PickedBeans>,
   // The sample that's left.
   remaining: Sample,
   sample_milligrams_lost: Int,
@@ -53,7 +55,7 @@ fn describe(remaining: Sample, standard: Standard, sample: Sample, lot_grams: Lo
     milligrams: sample.sieves[at].milligrams - remaining.sieves[at].milligrams,
   })
 
-  pick_out = List.filled_by(sample.piles.size, at => DefectReading {
+  pick_out = List.filled_by(sample.piles.size, at => PickedBeans {
     name: sample.piles[at].name,
     count: sample.piles[at].count - remaining.piles[at].count,
     milligrams: sample.piles[at].milligrams - remaining.piles[at].milligrams,
@@ -142,7 +144,7 @@ spec fn lists_sieved_beans(out: [SieveReading], left: Sample, sample: Sample) ->
   }
 }
 
-spec fn lists_picked_beans(out: [DefectReading], left: Sample, sample: Sample) -> Bool {
+spec fn lists_picked_beans(out: [PickedBeans], left: Sample, sample: Sample) -> Bool {
   out.size == sample.piles.size and every at, before in sample.piles {
     out[at].name == before.name
       and out[at].count + left.piles[at].count == before.count

@@ -13,7 +13,7 @@ test "sieving can make picking necessary" {
 
   expect plan.sieve_out.map(out => (out.screen, out.milligrams))
     == [(17, 0), (14, 7_700), (0, 2_000)]
-  expect plan.pick_out == [DefectReading { name: "black", count: 1, milligrams: 150 }]
+  expect plan.pick_out == [PickedBeans { name: "black", count: 1, milligrams: 150 }]
   expect plan.sample_milligrams_lost == 9_850
 
   // 9.85% of the lot is 12,312.5 g.

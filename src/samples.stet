@@ -19,8 +19,8 @@ pub type Share = Int where 0 <= it <= whole_share
 // screen 0.
 pub data SieveReading { screen: Int, milligrams: Int }
 
-// The beans that have one kind of defect, and what they weigh together.
-pub data DefectReading { name: Text, count: Int, milligrams: Int }
+// The beans that have one kind of defect, and what they weigh together. The name is in UTF-8.
+pub data DefectReading { name: [u8], count: Int, milligrams: Int }
 
 // Why readings were refused. A number is the position of the reading in its list, from 0.
 pub type BadSample =
@@ -31,6 +31,7 @@ pub type BadSample =
   | bad_defect(Size)
   | repeated_defect(Size)
   | no_sound_beans
+  | bad_name(Size)
 
 export fn BadSample.message(self) -> Text {
   match self {
@@ -41,11 +42,12 @@ export fn BadSample.message(self) -> Text {
     :bad_defect(at) => "defect reading {at + 1} has an impossible count or weight"
     :repeated_defect(at) => "defect reading {at + 1} repeats a name"
     :no_sound_beans => "there are no sound beans on the sieves"
+    :bad_name(at) => "defect reading {at + 1} has a name that isn't UTF-8"
   }
 }
 
-// These two are readings that have been checked. The readings themselves have plain Ints, because
-// a number outside its type's range would stop the C program, and a scale can give any number.
+// These two are readings that have been checked. The readings themselves have plain Ints and bytes,
+// because a value outside its type would stop the C program, and a scale or a clerk can give any.
 pub data Sieve { screen: Screen, milligrams: Milligrams }
 
 pub data Pile { name: Text, count: Count, milligrams: Milligrams }
@@ -127,7 +129,9 @@ spec fn are_good_sieves(sieves: [SieveReading]) -> Bool {
 }
 
 spec fn are_good_defects(defects: [DefectReading]) -> Bool {
-  every at, defect in defects { is_possible_defect(defect) and not repeats_name(defects, at) }
+  every at, defect in defects {
+    is_utf8(defect.name) and is_possible_defect(defect) and not repeats_name(defects, at)
+  }
 }
 
 spec fn is_possible_sieve(sieve: SieveReading) -> Bool {
@@ -157,7 +161,7 @@ pub spec fn is_fault_in(
     :bad_moisture => not 0 <= moisture <= 10_000
     :too_many_readings => sieves.size > 100 or defects.size > 100
     :bad_sieve(_) | :repeated_sieve(_) => is_sieve_fault(bad, sieves)
-    :bad_defect(_) | :repeated_defect(_) => is_defect_fault(bad, defects)
+    :bad_name(_) | :bad_defect(_) | :repeated_defect(_) => is_defect_fault(bad, defects)
     :no_sound_beans => every sieve in sieves { sieve.milligrams == 0 }
   }
 }
@@ -169,6 +173,7 @@ spec fn is_sieve_fault(bad: BadSample, sieves: [SieveReading]) -> Bool {
 
 spec fn is_defect_fault(bad: BadSample, defects: [DefectReading]) -> Bool {
   (bad is :bad_defect(at) and at < defects.size and not is_possible_defect(defects[at]))
+    or (bad is :bad_name(at) and at < defects.size and not is_utf8(defects[at].name))
     or (bad is :repeated_defect(at) and at < defects.size and repeats_name(defects, at))
 }
 
@@ -204,11 +209,12 @@ fn check_defects(readings: [DefectReading]) -> List<Pile> fails BadSample {
 
   var piles = List<Pile>()
   for at, reading in readings {
+    name = reading.name.utf8() else fail :bad_name(at)
     count = Count.of(reading.count) else fail :bad_defect(at)
     milligrams = Milligrams.of(reading.milligrams) else fail :bad_defect(at)
     if not is_possible_pile(count, milligrams) { fail :bad_defect(at) }
-    if piles.any(pile => pile.name == reading.name) { fail :repeated_defect(at) }
-    piles.push(Pile { name: reading.name, count, milligrams })
+    if piles.any(pile => pile.name == name) { fail :repeated_defect(at) }
+    piles.push(Pile { name, count, milligrams })
   }
 
   piles

@@ -21,6 +21,14 @@ test "an impossible defect reading is refused" {
   expect sample_of([(17, 1)], [("black", count, milligrams)]) fails :bad_defect(0)
 }
 
+test "a name that isn't UTF-8 is refused" {
+  latin_1 = concat(["da", [0xf1], "ado"])
+  damaged = DefectReading { name: latin_1, count: 1, milligrams: 150 }
+  expect Sample.new(1100, [SieveReading { screen: 17, milligrams: 1 }], [damaged]) fails :bad_name(
+    0
+  )
+}
+
 test "a reading that's entered twice is refused" {
   expect sample_of([(17, 1), (14, 1), (17, 1)], []) fails :repeated_sieve(2)
   expect sample_of([(17, 1)], [("sour", 1, 9), ("sour", 1, 9)]) fails :repeated_defect(1)
@@ -49,4 +57,5 @@ test message_for {
   :bad_defect(2)      => "defect reading 3 has an impossible count or weight"
   :repeated_defect(3) => "defect reading 4 repeats a name"
   :no_sound_beans     => "there are no sound beans on the sieves"
+  :bad_name(4)        => "defect reading 5 has a name that isn't UTF-8"
 }

@@ -46,7 +46,7 @@ expect '/lot/d' 1 "the lot has to weigh from 0 to 1,000 tonnes"
 expect '/sieve 15/d' 1 "the standard needs a reading for screen 15"
 expect 's/sieve 0 .*/sieve 0 -20/' 1 "sieve reading 4 has an impossible screen or weight"
 expect 's/black/blak/' 1 "the standard has no defect named 'blak'"
-expect 's/black/da\xf1ado/' 1 "are they UTF-8?"
+expect 's/black/da\xf1ado/' 1 "defect reading 1 has a name that isn't UTF-8"
 expect 's/1120/11.2/' 1 "can't read '11.2' as a whole number"
 
 # No reading is lost to a later one, or behind a zero byte.

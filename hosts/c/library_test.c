@@ -16,7 +16,6 @@ static const char two_grades[] =
     "grade Common pays 18000 per kg\n";
 
 static coffee_Bytes bytes(const char *s) { return (coffee_Bytes){(const uint8_t *)s, strlen(s)}; }
-static coffee_Text text(const char *s) { return (coffee_Text){s, strlen(s), 0}; }
 
 static bool equals(coffee_Text a, const char *b) {
   return a.size == strlen(b) && !memcmp(a.data, b, a.size);
@@ -37,8 +36,8 @@ static coffee_Sample sample_of(coffee_SieveReadingSlice sieves, coffee_DefectRea
 static coffee_Sample common_sample(void) {
   coffee_SieveReading sieves[] = {{.screen = 17, .milligrams = 81000},
                                   {.screen = 0, .milligrams = 18450}};
-  coffee_DefectReading defects[] = {{.name = text("black"), .count = 1, .milligrams = 150},
-                                    {.name = text("shell"), .count = 4, .milligrams = 400}};
+  coffee_DefectReading defects[] = {{.name = bytes("black"), .count = 1, .milligrams = 150},
+                                    {.name = bytes("shell"), .count = 4, .milligrams = 400}};
   return sample_of((coffee_SieveReadingSlice){sieves, 2}, (coffee_DefectReadingSlice){defects, 2});
 }
 
@@ -117,10 +116,11 @@ static void test_bad_input_comes_back_as_a_failure(void) {
 
 static void test_a_name_in_latin_1_comes_back_as_a_failure(void) {
   coffee_SieveReading sieve = {.screen = 17, .milligrams = 1000};
-  coffee_DefectReading damaged = {.name = text("da\361ado"), .count = 1, .milligrams = 150};
+  coffee_DefectReading damaged = {.name = bytes("da\361ado"), .count = 1, .milligrams = 150};
   coffee_SampleOrBadSample made = coffee_Sample_new(1100, (coffee_SieveReadingSlice){&sieve, 1},
                                                     (coffee_DefectReadingSlice){&damaged, 1});
   assert(made.kind == coffee_SampleOrBadSample_failed);
+  assert(made.failed.kind == coffee_BadSample_bad_name && made.failed.bad_name == 0);
 }
 
 // Every screen and pile is full, and the fractions, the price and the lot are as large as allowed.
@@ -143,7 +143,7 @@ static void test_the_largest_input(void) {
     snprintf(names[at], sizeof names[at], "kind%d", at);
     fprintf(out, "defect %s counts 100000\n", names[at]);
     defects[at] = (coffee_DefectReading){
-        .name = text(names[at]), .count = coffee_max_count, .milligrams = coffee_max_milligrams};
+        .name = bytes(names[at]), .count = coffee_max_count, .milligrams = coffee_max_milligrams};
   }
 
   for (int rank = 0; rank < grades; rank++) {

@@ -91,7 +91,10 @@ static bool add_reading(Readings *readings, char *line, int at) {
     char *name = strdup(words[1]);
     if (!name) err(1, "readings");
     readings->defects[readings->defect_count++] = (coffee_DefectReading){
-        .name = {name, strlen(name), 0}, .count = number(words[2]), .milligrams = number(words[3])};
+        .name = {(const uint8_t *)name, strlen(name)},
+        .count = number(words[2]),
+        .milligrams = number(words[3]),
+    };
   } else {
     return count == 0;
   }
@@ -116,13 +119,7 @@ static Readings read_readings(void) {
 static coffee_Sample make_sample(const Readings *readings) {
   coffee_SieveReadingSlice sieves = {readings->sieves, readings->sieve_count};
   coffee_DefectReadingSlice defects = {readings->defects, readings->defect_count};
-
-  // Without coffee_TRY, a name that isn't UTF-8 would abort the program.
-  coffee_SampleOrBadSample made;
-  if (coffee_TRY(NULL, made = coffee_Sample_new(readings->moisture, sieves, defects)) !=
-      coffee_RETURNED) {
-    errx(1, "can't take the readings (are they UTF-8?): %s", coffee_stopped());
-  }
+  coffee_SampleOrBadSample made = coffee_Sample_new(readings->moisture, sieves, defects);
   if (made.kind == coffee_SampleOrBadSample_failed) refuse(coffee_BadSample_message(&made.failed));
   return made.ok;
 }
@@ -147,7 +144,7 @@ static void print_plan(const coffee_Plan *plan) {
     else printf("screen %" PRId64 "\n", out->screen);
   }
   for (size_t at = 0; at < plan->pick_out.size; at++) {
-    const coffee_DefectReading *out = &plan->pick_out.data[at];
+    const coffee_PickedBeans *out = &plan->pick_out.data[at];
     if (out->count == 0) continue;
     printf("  pick out %" PRId64 " %.*s\n", out->count, TEXT(out->name));
   }
