@@ -60,14 +60,16 @@ test "one black bean goes instead of dozens that barely help" {
 }
 
 // Returns how many beans stay, of the largest sample that's allowed. Each pile has this weight.
-fn left_of_ten_million(limit: Str, milligrams: Int) -> Int {
+fn left_of_ten_million(milligrams: Int) -> Int {
   names = List.filled_by(100, at => "kind{at}")
   declared = names.map(name => "defect {name} counts 1\n").join("")
-  standard = compile("{declared}grade A pays 1 per kg\n{limit}")
+  standard = compile("{declared}grade A pays 1 per kg\nat most 1 defect per 1 g")
   sample = sample_of([(17, 1)], names.map(name => (name[..], 100_000, milligrams)))
   pick(sample, standard.grades[0].defect_limits, standard.defects).piles.sum(pile => pile.count)
 }
 
 test "beans that barely help aren't picked a few at a time" {
-  expect left_of_ten_million("at most 1 defect per 1 g", 99_999_999) == 100_000
+  // A bean of 1 g would bring its own allowance. The sound beans make up for 1 mg that's short.
+  short = 10.pow(each(0..8))
+  expect left_of_ten_million(100_000_000 - short) == 100_000 / short
 }
