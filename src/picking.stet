@@ -102,7 +102,7 @@ fn choose_beans(sample: Sample, limit: DefectLimit, excess: Int, defects: Table)
     weight = F64(pile.milligrams) / F64(pile.count)
     help = min(F64(parts) - weight * allowed_per_milligram, F64(excess))
     if choice is none or help / weight > most_help {
-      choice = (at, min(max(excess / parts, 1), pile.count))
+      choice = (at, (F64(excess) / help).to_int_clamped(1, pile.count))
       most_help = help / weight
     }
   }
