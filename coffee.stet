@@ -3,9 +3,7 @@
 import ./src/compiler { compile }
 import ./src/meaning { are_read_from, rank_at }
 import ./src/plans { Outcome, is_right_outcome, plan_for }
-import ./src/quotes {
-  Offer, Quote, is_offer_in, is_right_quote, is_right_refusal, max_lot_grams, offer_at, quote,
-}
+import ./src/quotes { Offer, Quote, is_offer_in, is_right_quote, is_right_refusal, offer_at, quote }
 import ./src/samples { Sample, whole_weight }
 import ./src/standards { Refusal, Standard, is_gradable, satisfies_defects, satisfies_size }
 import ./src/statements { Statement }
@@ -38,7 +36,7 @@ export fn appraise(
 ) -> Appraisal fails Refusal {
   claim terminates
   claim succeeds
-    == (0 <= lot_grams <= max_lot_grams and sorting_cost >= 0 and is_gradable(sample, standard))
+    == (0 <= lot_grams <= 1_000_000_000 and sorting_cost >= 0 and is_gradable(sample, standard))
   claim if fails refusal {
     (refusal is :negative_sorting_cost and sorting_cost < 0)
       or is_right_refusal(refusal, standard, sample, lot_grams)

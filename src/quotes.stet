@@ -24,7 +24,7 @@ pub data Quote {
 
 // Grades a lot by its sample, and works out the payment.
 export fn quote(standard: Standard, sample: Sample, lot_grams: Int) -> Quote fails Refusal {
-  claim succeeds == (0 <= lot_grams <= max_lot_grams and is_gradable(sample, standard))
+  claim succeeds == (0 <= lot_grams <= 1_000_000_000 and is_gradable(sample, standard))
   claim if fails refusal { is_right_refusal(refusal, standard, sample, lot_grams) }
   claim if succeeds {
     result.lot_grams == lot_grams and is_right_quote(result, standard, sample)
