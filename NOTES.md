@@ -11,7 +11,21 @@ SPEC.md is silent on these. Each has the answer that the library gives today.
 - **What is a lot with no grade worth?** Nothing. A buyer who takes any coffee can end the standard
   with a grade that has no limits.
 - **Does a plan have to lose the least weight of all?** No. Its sieving does, but its picking may
-  lose a little more than it has to, since finding the best is a knapsack problem.
+  lose more than it has to, since finding the best is a knapsack problem. In the worst case that's
+  known, it loses 6.5 g of 350 where 4.5 would do, and a grower with 500 kg is told not to sort when
+  that would gain 45,560 pesos. An exact search would mend that, but could be slow on a large sample.
+- **Should a plan leave a safety margin?** It leaves none. The example ticket says to sieve out
+  3.922 g, and a grower who sieves out 3.9 g misses the grade. Rounding up to the scale's step would
+  mend that, if the station said what the step is.
+- **Does a sample need a reading for the pan?** No. A pan that's left out is taken to be empty, so a
+  clerk who forgets it can raise the grade. The alternative is to refuse such a sample whenever the
+  standard limits size, and have the station enter a 0.
+- **Is a group that no limit names a mistake?** No. So a kind that's put `in primry` escapes the
+  limits on `primary`. Refusing such a group would catch that, but also one that's only a label.
+- **How large a sample has to be accepted?** Up to ten million defective beans, far beyond a real
+  one. Where many limits break each other in turn, beans are picked one at a time. The slowest such
+  cases found took 0.02 s a grade for 3,000 beans and 20 limits, 6 s for 100,000 beans and 100
+  limits, and were stopped after 40 s at the largest size. A lower limit on beans would prevent that.
 
 ## Rules that must always hold
 1. **Every limit.** My lot gets a grade only if it meets every limit of that grade, and it gets the
@@ -47,7 +61,7 @@ SPEC.md is silent on these. Each has the answer that the library gives today.
   have to match exactly. A defect that the sample leaves out wasn't found.
 - A sample is refused unless it has a reading, even of 0, for each screen that the standard names.
 - A sample needs some sound beans, can't repeat a screen or a defect, and each of its defective beans
-  has to weigh at least a milligram.
+  has to weigh at least a milligram. Its defects' names have to be UTF-8.
 - The example station refuses readings that give the lot, the cost of sorting or the moisture twice,
   or that have a zero byte.
 - So that the arithmetic stays exact, these are the largest numbers that are accepted: screen 64; 100

@@ -49,6 +49,11 @@ expect 's/black/blak/' 1 "the standard has no defect named 'blak'"
 expect 's/black/da\xf1ado/' 1 "defect reading 1 has a name that isn't UTF-8"
 expect 's/1120/11.2/' 1 "can't read '11.2' as a whole number"
 
+# The grower follows the ticket's plan for Excelso, and the clerk enters what's left. It has no margin.
+picked='/black/d; /stone/d; s/sour .*/sour 3 450/; s/lot .*/lot 491911/'
+expect "$picked; s/sieve 0 .*/sieve 0 5078/" 0 "stands: 491.911 kg of Excelso at 22500 pays 11067997"
+expect "$picked; s/sieve 0 .*/sieve 0 5079/" 0 "stands: 491.911 kg of Corriente"
+
 # No reading is lost to a later one, or behind a zero byte.
 expect 's/moisture .*/moisture 1400\nmoisture 1120/' 1 "line 4 repeats 'moisture'"
 expect 's/defect black/\x00&/' 1 "line 8 isn't a reading"
