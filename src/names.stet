@@ -3,7 +3,7 @@ import unicode
 
 // Two names have the same look if they differ only in case, in how an accent was typed, or in
 // characters that don't show.
-pub fn look_of(name: Str) -> Text {
+fn look_of(name: Str) -> Text {
   var visible = ""
   for char in name.chars {
     if not unicode.is_default_ignorable(char) { visible.push_char(char) }

@@ -12,7 +12,7 @@ pub spec fn says(line: [u8], statement: Statement) -> Bool {
 }
 
 // With LF, these are all the characters at which Unicode has an editor start a new line.
-pub spec fn is_one_line(text: [u8]) -> Bool {
+spec fn is_one_line(text: [u8]) -> Bool {
   (every byte in text { not 0x0b <= byte <= 0x0d })
     and not (text.contains("\u{85}") or text.contains("\u{2028}") or text.contains("\u{2029}"))
 }
