@@ -69,6 +69,13 @@ while read -r line; do
   done
 done < hosts/c/lot.txt
 
+# A lot with no reading for the pan is refused, and no ticket is printed.
+status=0
+sed '/sorting/d; /defect/d; /sieve 0/d' hosts/c/lot.txt |
+  dist/station hosts/c/mirador.standard > dist/refusal.txt 2>&1 || status=$?
+echo "station: the standard needs a reading for the pan" | diff - dist/refusal.txt
+test "$status" = 1
+
 # A mistake in the standard is reported with its line, and no ticket is printed.
 sed 's/pays 22500/pays 24001/' hosts/c/mirador.standard > dist/bad.standard
 status=0
