@@ -116,8 +116,9 @@ spec fn is_best_advice(advice: Advice?, upgrades: [Upgrade], break_even: Int) ->
   }
 }
 
-// A grower who follows any plan and comes back to the station isn't turned away, and gets the grade
-// and the payment that were promised. If it was the advised plan, they're better off.
+// **Graded again.** A grower who follows any plan and comes back to the station isn't turned away,
+// and gets the grade and the payment that were promised. If it was the advised plan, they're better
+// off.
 pub proof fn coming_back_is_as_promised(
   standard: Standard,
   sample: Sample,
@@ -128,10 +129,25 @@ pub proof fn coming_back_is_as_promised(
   claim if appraise(standard, sample, lot_grams, sorting_cost) returns before
       and before.upgrades.get(at) is some(upgrade)
       and upgrade.outcome is :planned(plan) {
-    again = quote(standard, plan.remaining, lot_grams - plan.lot_grams_lost)
-    (again.grade is some(grade) and grade.rank <= upgrade.target.rank)
+    quote(standard, plan.remaining, lot_grams - plan.lot_grams_lost) returns again
+      and (again.grade is some(grade) and grade.rank <= upgrade.target.rank)
       and again.payment == plan.quote.payment
       and (before.advice?.upgrade != at or again.payment - sorting_cost > before.quote.payment)
+  }
+}
+
+// **The pan.** By any standard, a clerk who forgets the pan can't make the buyer pay too much.
+pub proof fn a_forgotten_pan_never_pays_more(
+  standard: Standard,
+  sample: Sample,
+  entered: Sample,
+  lot_grams: Int,
+) {
+  require entered.moisture == sample.moisture and entered.piles == sample.piles
+  require entered.sieves == sample.sieves.filter(sieve => sieve.screen != 0)
+
+  claim if quote(standard, entered, lot_grams) returns paid {
+    quote(standard, sample, lot_grams) returns due and paid.payment <= due.payment
   }
 }
 

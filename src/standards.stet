@@ -165,6 +165,12 @@ pub spec fn is_gradable(sample: Sample, standard: Standard) -> Bool {
         any sieve in sample.sieves { sieve.screen == limit.screen }
       }
     }
+    and (not limits_size(standard) or any sieve in sample.sieves { sieve.screen == 0 })
+}
+
+// **The pan.** A standard that does this needs a reading for screen 0.
+pub spec fn limits_size(standard: Standard) -> Bool {
+  any grade in standard.grades { grade.size_limits.size > 0 }
 }
 
 // **True reasons.** The defect or the screen that a refusal names is one that doesn't match.
@@ -173,9 +179,9 @@ pub spec fn is_real_mismatch(refusal: Refusal, sample: Sample, standard: Standar
     :unknown_defect(name) => not standard.defects.kinds.has(name)
       and any pile in sample.piles { pile.name == name }
     :missing_screen(screen) => (every sieve in sample.sieves { sieve.screen != screen })
-      and any grade in standard.grades {
+      and ((screen == 0 and limits_size(standard)) or any grade in standard.grades {
         any limit in grade.size_limits { limit.screen == screen }
-      }
+      })
     :bad_lot_weight | :negative_sorting_cost => false
   }
 }

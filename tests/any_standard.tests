@@ -1,6 +1,7 @@
 // Compares the library with the model, on standards of any shape: with none or several of each sort
 // of limit, in any order, and with numbers that are written in each way.
 import random { Rng }
+import /src/standards { Refusal }
 import ./model {
   Allowance, Beans, Buyer, Class, Flaw, Limit, Number, compare, decimal_of, ratio, whole,
 }
@@ -72,5 +73,21 @@ test "an appraisal by any standard agrees with the model" (seed: u64) {
   for _ in 0..5 {
     beans = draw_beans(edit rng, buyer.flaws.size)
     _ = compare(buyer, beans, rng.below(1_000_000), rng.below(100_000))
+  }
+}
+
+test "a sample that lacks some readings is refused just when the model needs one" (seed: u64) {
+  var rng = random.new(seed)
+  buyer = draw_buyer(edit rng)
+  var beans = draw_beans(edit rng, buyer.flaws.size)
+  while beans.sieves.any(sieve => sieve.1 > 0) {
+    if buyer.missing_screen(beans) is some(screen) {
+      expect compare(buyer, beans, 500_000, 0) fails Refusal.missing_screen(named)
+        and named == screen
+    } else {
+      _ = compare(buyer, beans, 500_000, 0)
+    }
+
+    _ = beans.sieves.remove(rng.below(beans.sieves.size))
   }
 }

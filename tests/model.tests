@@ -129,6 +129,17 @@ fn Buyer.reason(self, beans: Beans, rank: Int) -> Outcome {
   :beans_too_small
 }
 
+// The first reading that the buyer needs and the beans lack. The pan is asked for last.
+pub fn Buyer.missing_screen(self, beans: Beans) -> Int? {
+  var needed = List<Int>()
+  for limit in @grades.flat_map(grade => grade.limits) {
+    if limit is :on_screen(_, screen) | :under_screen(_, screen) { needed.push(screen) }
+  }
+
+  if not needed.is_empty() { needed.push(0) }
+  needed.first_where(screen => not beans.sieves.any(sieve => sieve.0 == screen))
+}
+
 // The beans after a plan's sieving, and after its picking too.
 pub data Sorting { rank: Int, sieved: Beans, picked: Beans }
 
