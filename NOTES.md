@@ -17,9 +17,6 @@ SPEC.md is silent on these. Each has the answer that the library gives today.
 - **Should a plan leave a safety margin?** It leaves none. The example ticket says to sieve out
   3.922 g, and a grower who sieves out 3.9 g misses the grade. Rounding up to the scale's step would
   mend that, if the station said what the step is.
-- **Does a sample need a reading for the pan?** No. A pan that's left out is taken to be empty, so a
-  clerk who forgets it can raise the grade. The alternative is to refuse such a sample whenever the
-  standard limits size, and have the station enter a 0.
 - **Is a group that no limit names a mistake?** No. So a kind that's put `in primry` escapes the
   limits on `primary`. Refusing such a group would catch that, but also one that's only a label.
 - **How large a sample has to be accepted?** Up to ten million defective beans, far beyond a real
@@ -42,6 +39,9 @@ SPEC.md is silent on these. Each has the answer that the library gives today.
 8. **Best price.** No other grade that my lot meets would pay me more.
 9. **As written.** The standard that grades my lot is the one that the buyer wrote. No line is
    dropped, misread or given to another grade, and nothing is added.
+10. **The pan.** If the standard limits size, my lot is never graded without a reading for the pan.
+11. **Graded again.** The sample that a plan leaves can always be graded again, even if the plan
+    empties the pan.
 
 ## Other rules
 - A payment is rounded down to a peso, and what's left of a picked pile down to a milligram.
@@ -60,6 +60,7 @@ SPEC.md is silent on these. Each has the answer that the library gives today.
 - A sample is refused if it names a defect that the standard doesn't, even with a count of 0. Names
   have to match exactly. A defect that the sample leaves out wasn't found.
 - A sample is refused unless it has a reading, even of 0, for each screen that the standard names.
+- A missing pan is the reason that's given only if there's no other reason to refuse the lot.
 - A sample needs some sound beans, can't repeat a screen or a defect, and each of its defective beans
   has to weigh at least a milligram. Its defects' names have to be UTF-8.
 - The example station refuses readings that give the lot, the cost of sorting or the moisture twice,

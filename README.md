@@ -53,6 +53,10 @@ grade Corriente pays 20000 per kg
 To take a sample's readings, pick out its defective beans, and count and weigh each kind. Then sieve
 the sound beans, and weigh what's on each screen and in the pan, which is screen 0.
 
+Each screen that the standard names needs a reading, even of 0, and so does the pan if any grade
+limits size. Otherwise a quote or an appraisal fails with `missing_screen` and that screen's number.
+The library can't tell if you used some other screen and forgot its reading.
+
 Samples are weighed in milligrams and lots in grams. Moisture is in hundredths of a percent, and money
 is in whole pesos.
 
@@ -83,14 +87,16 @@ These hold for every standard and every sample:
 - Readings are accepted exactly when they meet the rules in NOTES.md, and the sample is then just
   what was read. A refusal names a fault that they really have.
 - A lot is refused only for a weight or a sorting cost that's out of range, a defect that the standard
-  doesn't have, or a screen with no reading. The refusal names one that applies.
+  doesn't have, or no reading for a screen or a pan that it needs. The refusal names one that applies.
+- If the standard limits size, no lot is graded without a reading for the pan. By any standard,
+  leaving that reading out never raises what the lot is paid as it stands.
 - A lot gets the best grade whose every limit it meets, and is paid that grade's price. Defects are
   compared with the limits as exact fractions. Prices never rise down a standard's list, so no other
   grade that the lot meets would pay more.
 - The total of full defects in a quote is exactly what the sample's beans count for, in its lowest
   terms.
-- The sample that a plan leaves gets the plan's grade or a better one when it's graded again, and the
-  payment that was promised.
+- The sample that a plan leaves can always be graded again, even if the plan empties the pan. It gets
+  the plan's grade or a better one, and the payment that was promised.
 - What a plan takes out and what it leaves add up to the sample. The lot loses the same share of its
   weight, rounded up to a gram.
 - A better grade has no plan only if no sorting that leaves some sound beans could reach it. The
@@ -118,6 +124,7 @@ The proofs stop at these points:
   The claims take them from the code's types.
 - Which names of groups look alike. The claims share that comparison with the code.
 - The words of each message, and so which mistake a refused line is said to have.
+- Which reason is given for a lot that has several, and so that a missing pan comes last.
 - The C programs.
 - How close the picking is to the lightest of all. It isn't always the lightest, and no bound is
   proved, so a gain can be missed or understated. These are measured against an exact search:

@@ -5,7 +5,9 @@ import ./src/meaning { are_read_from, rank_at }
 import ./src/plans { Outcome, is_right_outcome, plan_for }
 import ./src/quotes { Offer, Quote, is_offer_in, is_right_quote, is_right_refusal, offer_at, quote }
 import ./src/samples { Sample, whole_weight }
-import ./src/standards { Refusal, Standard, is_gradable, satisfies_defects, satisfies_size }
+import ./src/standards {
+  DefectLimit, Refusal, Standard, is_gradable, satisfies_defects, satisfies_size,
+}
 import ./src/statements { Statement }
 
 // A panic would end the station's program.
@@ -148,6 +150,14 @@ pub proof fn a_forgotten_pan_never_pays_more(
 
   claim if quote(standard, entered, lot_grams) returns paid {
     quote(standard, sample, lot_grams) returns due and paid.payment <= due.payment
+  }
+
+  // The sample seems lighter than it is, so it's allowed no more defects.
+  prove whole_weight(entered) <= whole_weight(sample)
+  prove every limit: DefectLimit {
+    if satisfies_defects(entered, limit, standard.defects) {
+      satisfies_defects(sample, limit, standard.defects)
+    }
   }
 }
 

@@ -3,7 +3,7 @@ import ./src/fixtures { sample_of, three_grades }
 
 // This is 100 kg of Corriente, worth 1,800,000 pesos. Its sample has 10 black beans in 100 g.
 fn corriente(large_milligrams: Int, sorting_cost: Int = 0, moisture: Int = 1100) -> Appraisal {
-  sieves = [(17, large_milligrams), (14, 98_500 - large_milligrams)]
+  sieves = [(17, large_milligrams), (14, 98_500 - large_milligrams), (0, 0)]
   appraise(
     three_grades(),
     sample_of(sieves, [("black", 10, 1_500)], moisture),
@@ -48,12 +48,13 @@ test "of two plans that pay the same, the better grade's is advised" {
 }
 
 test "a lot of the best grade has nothing to gain" {
-  appraisal = appraise(three_grades(), sample_of([(17, 100_000)], []), 100_000, 0)
+  appraisal = appraise(three_grades(), sample_of([(17, 100_000), (0, 0)], []), 100_000, 0)
   expect appraisal.upgrades.is_empty() and appraisal.advice is none
 }
 
 test "a lot with no grade has a plan for every grade" {
-  appraisal = appraise(three_grades(), sample_of([(17, 92_500)], [("black", 50, 7_500)]), 1_000, 0)
+  sample = sample_of([(17, 92_500), (0, 0)], [("black", 50, 7_500)])
+  appraisal = appraise(three_grades(), sample, 1_000, 0)
   expect appraisal.upgrades.size == 3 and appraisal.advice == Advice { upgrade: 0, gain: 20_372 }
 }
 

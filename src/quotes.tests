@@ -1,7 +1,7 @@
 import ./fixtures { sample_of, three_grades }
 
 test "a lot is paid its grade's price" {
-  sample = sample_of([(17, 99_490)], [("black", 2, 300), ("broken", 3, 210)])
+  sample = sample_of([(17, 99_490), (0, 0)], [("black", 2, 300), ("broken", 3, 210)])
   expect quote(three_grades(), sample, 125_500) == Quote {
     grade: Offer { rank: 1, name: "Excelso", price: 20_000 },
     full_defects: FullDefects { numerator: 13, denominator: 5 },
@@ -11,7 +11,7 @@ test "a lot is paid its grade's price" {
 }
 
 test "a lot with no grade is paid nothing" {
-  quoted = quote(three_grades(), sample_of([(17, 90_000)], [("black", 50, 7_500)]), 125_000)
+  quoted = quote(three_grades(), sample_of([(17, 90_000), (0, 0)], [("black", 50, 7_500)]), 125_000)
   expect quoted.grade is none and quoted.payment == 0
 }
 

@@ -11,6 +11,8 @@ pub type Screen = Int where 0 <= it <= 64
 pub type Milligrams = Int where 0 <= it <= max_milligrams
 pub type Count = Int where 0 <= it <= max_count
 
+pub const pan = 0
+
 // A share is in hundredths of a percent, so 1150 is 11.5%.
 pub const whole_share = 10_000
 pub type Share = Int where 0 <= it <= whole_share
@@ -218,6 +220,10 @@ fn check_defects(readings: [DefectReading]) -> List<Pile> fails BadSample {
   }
 
   piles
+}
+
+pub fn Sample.has_reading(self, screen: Screen) -> Bool {
+  @sieves.any(sieve => sieve.screen == screen)
 }
 
 // Returns the weight of the whole sample, with its defective beans.

@@ -1,7 +1,7 @@
 // A buyer's standard once it's compiled, and the rule that gives a sample its grade.
 import ./defects { Fraction, Scope, Table }
 import ./samples {
-  Sample, Screen, Share, Sieve, held_weight, sound_weight, whole_share, whole_weight,
+  Sample, Screen, Share, Sieve, held_weight, pan, sound_weight, whole_share, whole_weight,
 }
 
 pub const max_price = 1_000_000_000
@@ -127,7 +127,7 @@ pub type Refusal =
   | negative_sorting_cost
   // Leaving out a defect with a misspelled name would raise the grade.
   | unknown_defect(Text)
-  // Without this screen, nobody knows how many of the beans it would hold.
+  // Without this screen, nobody knows how many of the beans it would hold. The pan is screen 0.
   | missing_screen(Int)
 
 export fn Refusal.message(self) -> Text {
@@ -135,6 +135,7 @@ export fn Refusal.message(self) -> Text {
     :bad_lot_weight => "the lot has to weigh from 0 to 1,000 tonnes"
     :negative_sorting_cost => "the cost of sorting is negative"
     :unknown_defect(name) => "the standard has no defect named '{name}'"
+    :missing_screen(screen) if screen == pan => "the standard needs a reading for the pan"
     :missing_screen(screen) => "the standard needs a reading for screen {screen}"
   }
 }
@@ -149,10 +150,13 @@ pub fn Standard.find_mismatch(self, sample: Sample) -> Refusal? {
 
   for grade in @grades {
     for limit in grade.size_limits {
-      if not sample.sieves.any(sieve => sieve.screen == limit.screen) {
-        return :missing_screen(limit.screen)
-      }
+      if not sample.has_reading(limit.screen) { return :missing_screen(limit.screen) }
     }
+  }
+
+  // A size limit is a share of all the sound beans, so leaving out the smallest would help meet it.
+  if not sample.has_reading(pan) and @grades.any(grade => not grade.size_limits.is_empty()) {
+    return :missing_screen(pan)
   }
 
   none

@@ -54,7 +54,7 @@ test "a sample may have no grade" { expect rank([(17, 97_000)], [("black", 21, 3
 
 test "a sample has to have the standard's screens, and only its defects" {
   standard = two_grades()
-  expect standard.find_mismatch(sample_of([(17, 0), (15, 9)], [("black", 1, 9)])) is none
+  expect standard.find_mismatch(sample_of([(17, 0), (15, 9), (0, 0)], [("black", 1, 9)])) is none
   expect standard.find_mismatch(sample_of([(18, 9), (16, 9)], [])) == :missing_screen(17)
   expect standard.find_mismatch(sample_of([(17, 9)], [("blak", 1, 9)])) == :unknown_defect("blak")
 }
@@ -66,4 +66,5 @@ test message_for {
   :negative_sorting_cost  => "the cost of sorting is negative"
   :unknown_defect("blak") => "the standard has no defect named 'blak'"
   :missing_screen(15)     => "the standard needs a reading for screen 15"
+  :missing_screen(0)      => "the standard needs a reading for the pan"
 }
