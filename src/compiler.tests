@@ -1,5 +1,6 @@
 import ./defects { Fraction }
 import ./fixtures { sample_of }
+import ./quotes { quote }
 
 fn fraction(numerator: Int, denominator: Int) -> Fraction { Fraction { numerator, denominator } }
 
@@ -139,4 +140,59 @@ test "a kind can't slip out of its group by a name that only looks the same" {
   group = each("Daño", "daño\u{a0}", "dan\u{303}o", "da\u{200b}ño", "\u{feff}daño")
   source = "defect black counts 1 in daño\ndefect sour counts 1 in {group}\ngrade A pays 5 per kg"
   expect compile("{source}\nat most 0 daño defects per 350 g") fails BadStandard { line: 2, .. }
+}
+
+fn with_sour_in(group: Str) -> Text {
+  """
+    defect black counts 1 in primary
+    defect sour counts 1 in {group}
+    grade A pays 24000 per kg
+      at most 0 primary defects per 350 g
+    grade B pays 20000 per kg
+    """
+}
+
+test "a kind counts against its group, and a standard with no size limit needs no pan" {
+  sample = sample_of([(17, 342_500)], [("sour", 50, 7_500)])
+  quoted = quote(compile(with_sour_in("primary")), sample, 500_000)
+  expect quoted.grade?.name == "B" and quoted.payment == 10_000_000
+}
+
+test "a kind can't slip out of its group by a misspelling" {
+  expect compile(with_sour_in("primry")) fails BadStandard {
+    line: 2,
+    message: "no limit names the group 'primry'",
+  }
+}
+
+test "any other mistake comes before a group that no limit names" {
+  source = with_sour_in("primry")
+  expect compile(source.replace("20000", "25000")) fails BadStandard {
+    line: 5,
+    message: "grades go from best to worst, but this pays more than 'A'",
+  }
+
+  expect compile(source.lines()[..2].join("\n")) fails BadStandard {
+    line: 1,
+    message: "the standard has no grades",
+  }
+}
+
+test "each group needs a limit of its own, in any grade" {
+  var source = """
+    defect broken counts 1/5 in minor
+    defect shell counts 1/3 in light
+    defect insect counts 1/10 in minor
+    grade A pays 24000 per kg
+      at most 8 defects per 350 g
+      at most 2 broken defects per 350 g
+    grade B pays 20000 per kg
+    """
+  expect compile(source) fails BadStandard { line: 1, message: "no limit names the group 'minor'" }
+
+  source += "\nat most 9 minor defects per 350 g"
+  expect compile(source) fails BadStandard { line: 2, message: "no limit names the group 'light'" }
+
+  source += "\nat most 9 light defects per 350 g"
+  expect compile(source).grades.size == 2
 }
