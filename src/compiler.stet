@@ -1,7 +1,8 @@
 // Compiles the text of a buyer's standard. README.md describes the language.
 import ./defects { Kind, Table, max_denominator }
 import ./meaning {
-  are_good_lines, are_in_order, are_read_from, has_limit, is_as_written, may_follow, names_a_grade,
+  are_good_lines, are_in_order, are_read_from, has_limit, has_unused_group, is_as_written,
+  may_follow, names_a_grade,
 }
 import ./names { are_lookalikes }
 import ./standards {
@@ -32,11 +33,20 @@ export fn compile(source: [u8]) -> Standard fails BadStandard {
   }
 
   // **True reasons.** A good standard is never refused, and a refusal names the first bad line.
-  claim succeeds == (are_good_lines(written) and names_a_grade(written))
+  claim succeeds
+    == (are_good_lines(written)
+      and names_a_grade(written)
+      and every at in 0..written.size { not has_unused_group(written, at) })
   claim if fails bad and not are_good_lines(written) {
     1 <= bad.line <= written.size
       and are_good_lines(written[..bad.line - 1])
       and not are_good_lines(written[..bad.line])
+  }
+
+  // **Every group.** If nothing else is wrong, the refusal names the first line with an unused one.
+  claim if fails bad and are_good_lines(written) and names_a_grade(written) {
+    has_unused_group(written, bad.line - 1)
+      and every at in 0..bad.line - 1 { not has_unused_group(written, at) }
   }
 
   lines = source.split('\n').list()

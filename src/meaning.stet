@@ -87,6 +87,25 @@ pub spec fn names_a_grade(lines: [[u8]]) -> Bool {
   }
 }
 
+// **Every group.** This line puts a kind in a group that no limit names, above it or below.
+pub spec fn has_unused_group(lines: [[u8]], at: Int) -> Bool {
+  any statements: [Statement] {
+    are_read_from(statements, lines) and joins_unused_group(statements, at)
+  }
+}
+
+pub spec fn joins_unused_group(statements: [Statement], at: Int) -> Bool {
+  statements.get(at) is some(:defect(_, kind))
+    and kind.group is some(group)
+    and not has_limit_on(statements, group)
+}
+
+pub spec fn has_limit_on(statements: [Statement], name: Str) -> Bool {
+  any statement in statements {
+    statement is :defect_limit(limit) and limit.scope == :named(name)
+  }
+}
+
 pub spec fn are_in_order(statements: [Statement]) -> Bool {
   every at, statement in statements { may_follow(statement, statements[..at]) }
 }

@@ -34,6 +34,7 @@ pub type Standard {
   pub readonly grades: List<Grade>,
 }
   claim prices_never_rise(@grades)
+  claim limits_every_group(@grades, @defects)
 
 // **Best price.**
 pub spec fn prices_never_rise(grades: [Grade]) -> Bool {
@@ -42,8 +43,20 @@ pub spec fn prices_never_rise(grades: [Grade]) -> Bool {
   }
 }
 
+// **Every group.**
+pub spec fn limits_every_group(grades: [Grade], defects: Table) -> Bool {
+  every _, kind in defects.kinds {
+    if kind.group is some(group) {
+      any grade in grades {
+        any limit in grade.defect_limits { limit.scope == :named(group) }
+      }
+    }
+  }
+}
+
 pub fn Standard.new(take defects: Table, take grades: List<Grade>) -> Standard {
   proved require prices_never_rise(grades)
+  proved require limits_every_group(grades, defects)
 
   Standard { defects, grades }
 }

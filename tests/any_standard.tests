@@ -1,6 +1,7 @@
 // Compares the library with the model, on standards of any shape: with none or several of each sort
 // of limit, in any order, and with numbers that are written in each way.
 import random { Rng }
+import /src/compiler { BadStandard, compile }
 import /src/standards { Refusal }
 import ./model {
   Allowance, Beans, Buyer, Class, Flaw, Limit, Number, compare, decimal_of, ratio, whole,
@@ -34,7 +35,8 @@ fn draw_limit(edit rng: Rng, flaws: [Flaw]) -> Limit {
   }
 }
 
-fn draw_buyer(edit rng: Rng) -> Buyer {
+// The standard may have a group that no limit names.
+fn draw_careless_buyer(edit rng: Rng) -> Buyer {
   flaws = List.filled_by(rng.below(8), at => Flaw {
     name: "daño{at}",
     worth: draw_defects(edit rng, 2),
@@ -54,6 +56,17 @@ fn draw_buyer(edit rng: Rng) -> Buyer {
   }
 
   Buyer { flaws, grades }
+}
+
+fn draw_buyer(edit rng: Rng) -> Buyer {
+  var buyer = draw_careless_buyer(edit rng)
+  while buyer.unused_group() is some((_, group)) { add_limit_on(group, edit buyer, edit rng) }
+  buyer
+}
+
+fn add_limit_on(group: Str, edit buyer: Buyer, edit rng: Rng) {
+  allowance = Allowance { most: draw_defects(edit rng, 36), name: group, grams: 350 }
+  buyer.grades[rng.below(buyer.grades.size)].limits.push(:defects(allowance))
 }
 
 fn draw_beans(edit rng: Rng, kinds: Int) -> Beans {
@@ -90,4 +103,16 @@ test "a sample that lacks some readings is refused just when the model needs one
 
     _ = beans.sieves.remove(rng.below(beans.sieves.size))
   }
+}
+
+test "a standard is refused until a limit names each of its groups" (seed: u64) {
+  var rng = random.new(seed)
+  var buyer = draw_careless_buyer(edit rng)
+  while buyer.unused_group() is some((line, group)) {
+    refusal = BadStandard { line, message: "no limit names the group '{group}'" }
+    expect compile(buyer.source()) fails bad and bad == refusal
+    add_limit_on(group, edit buyer, edit rng)
+  }
+
+  expect compile(buyer.source()).grades.size == buyer.grades.size
 }

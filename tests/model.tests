@@ -64,6 +64,19 @@ pub fn Buyer.source(self) -> Text {
   text
 }
 
+// The first of the buyer's flaws whose group no limit names, as its line and that group.
+pub fn Buyer.unused_group(self) -> (Int, Text)? {
+  limits = @grades.flat_map(grade => grade.limits)
+  for at, flaw in @flaws {
+    group = flaw.group else continue
+    if not limits.any(limit => limit is :defects(allowance) and allowance.name == group) {
+      return (at + 1, group)
+    }
+  }
+
+  none
+}
+
 pub fn Beans.weight(self) -> Int { @sieves.sum(sieve => sieve.1) + @piles.sum(pile => pile.1) }
 
 // What this many of a pile's beans weigh, rounded down.
