@@ -17,8 +17,6 @@ SPEC.md is silent on these. Each has the answer that the library gives today.
 - **Should a plan leave a safety margin?** It leaves none. The example ticket says to sieve out
   3.922 g, and a grower who sieves out 3.9 g misses the grade. Rounding up to the scale's step would
   mend that, if the station said what the step is.
-- **Is a group that no limit names a mistake?** No. So a kind that's put `in primry` escapes the
-  limits on `primary`. Refusing such a group would catch that, but also one that's only a label.
 - **How large a sample has to be accepted?** Up to ten million defective beans, far beyond a real
   one. Where many limits break each other in turn, beans are picked one at a time. The slowest such
   cases found took 0.02 s a grade for 3,000 beans and 20 limits, 6 s for 100,000 beans and 100
@@ -42,6 +40,7 @@ SPEC.md is silent on these. Each has the answer that the library gives today.
 10. **The pan.** If the standard limits size, my lot is never graded without a reading for the pan.
 11. **Graded again.** The sample that a plan leaves can always be graded again, even if the plan
     empties the pan.
+12. **Every group.** Every group in an accepted standard is named by one of its limits.
 
 ## Other rules
 - A payment is rounded down to a peso, and what's left of a picked pile down to a milligram.
@@ -54,6 +53,7 @@ SPEC.md is silent on these. Each has the answer that the library gives today.
   group the same name, or give a grade two moisture ranges, or one with the wetter end first.
 - A standard can't have two groups whose names differ only in case, in how an accent was typed, or
   in characters that don't show.
+- A group that no limit names is the reason that's given only if the standard has no other mistake.
 - A standard's lines end in LF or CR LF. It's refused if there's another sort of line break inside a
   line, even in a comment, or if a grade's name goes on past a `per kg`.
 - A limit on all defects, or on a group, also counts the kinds that are declared below it.

@@ -45,6 +45,9 @@ grade Corriente pays 20000 per kg
   `under screen 14` is those that pass through, each as a share of the sound beans' weight.
 - A limit on defects counts full defects: all of them, or those of one group or kind that's declared
   above. It scales with the sample's whole weight, so 8 per 350 g allows 4 in 175 g.
+- Each group has to be named by a limit, in any grade, so that a misspelled one is refused. A limit on
+  all defects, or on one of the group's kinds, doesn't name it. A mere label belongs in a comment.
+- Nothing can notice a kind that's left out of its group, or put in the wrong one of two real groups.
 - A number of defects can be written as `8`, `2.5` or `10/3`. Decimals have at most two places, and
   prices and grams are whole numbers. A flaw that the buyer ignores `counts 0`.
 
@@ -82,8 +85,10 @@ These hold for every standard and every sample:
 - A compiled standard has just the defects, grades, prices and limits that its text states, and each
   limit belongs to the grade that it's written below. Decimals and fractions are read exactly, and
   `under screen` limits the weight that passes through.
-- A standard is accepted exactly when it has a grade, and each line is well formed and fits the lines
-  above it. If a line doesn't, the refusal gives the number of the first such line.
+- A standard is accepted exactly when it has a grade, a limit names each of its groups, and each line
+  is well formed and fits the lines above it. If a line doesn't, the refusal gives the number of the
+  first such line. If the only fault is a group that no limit names, it gives the first line that
+  puts a kind in such a group.
 - Readings are accepted exactly when they meet the rules in NOTES.md, and the sample is then just
   what was read. A refusal names a fault that they really have.
 - A lot is refused only for a weight or a sorting cost that's out of range, a defect that the standard

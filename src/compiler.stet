@@ -1,8 +1,8 @@
 // Compiles the text of a buyer's standard. README.md describes the language.
 import ./defects { Kind, Table, max_denominator }
 import ./meaning {
-  are_good_lines, are_in_order, are_read_from, has_limit, has_unused_group, is_as_written,
-  may_follow, names_a_grade,
+  are_good_lines, are_in_order, are_read_from, has_limit, has_limit_on, has_unused_group,
+  is_as_written, joins_unused_group, may_follow, names_a_grade,
 }
 import ./names { are_lookalikes }
 import ./standards {
@@ -51,7 +51,7 @@ export fn compile(source: [u8]) -> Standard fails BadStandard {
 
   lines = source.split('\n').list()
   var draft = Draft { defects: Table(), grades: [] }
-  spec var above: List<Statement> = []
+  var above = List<Statement>()
   for index, line in lines {
     invariant are_read_from(above, lines[..index])
     invariant is_as_written(draft.defects, draft.grades, above)
@@ -65,7 +65,7 @@ export fn compile(source: [u8]) -> Standard fails BadStandard {
     {
       statement = read_statement(line)
       draft.add(statement)
-      spec above = above + [statement]
+      above.push(statement)
     } catch mistake {
       fail BadStandard { line: index + 1, message: mistake.message }
     }
@@ -75,7 +75,30 @@ export fn compile(source: [u8]) -> Standard fails BadStandard {
     fail BadStandard { line: 1, message: "the standard has no grades" }
   }
 
+  check_groups(above)
   Standard(draft.defects, draft.grades)
+}
+
+// A kind in a misspelled group would escape the limits on the group that was meant.
+fn check_groups(statements: [Statement]) fails BadStandard {
+  claim succeeds == every at in 0..statements.size { not joins_unused_group(statements, at) }
+  claim if fails bad {
+    joins_unused_group(statements, bad.line - 1)
+      and every at in 0..bad.line - 1 { not joins_unused_group(statements, at) }
+  }
+
+  var named = Set<Text>()
+  for index, statement in statements {
+    invariant every name: Text { named.has(name) == has_limit_on(statements[..index], name) }
+
+    if statement is :defect_limit(limit) and limit.scope is :named(name) { named.add(name) }
+  }
+
+  for index, statement in statements {
+    if statement is :defect(_, kind) and kind.group is some(group) and not named.has(group) {
+      fail BadStandard { line: index + 1, message: "no limit names the group '{group}'" }
+    }
+  }
 }
 
 fn Draft.add(edit self, statement: Statement) fails Mistake {

@@ -68,11 +68,12 @@ test "lines that have run together aren't taken for a grade's name" {
   expect compile(lines.join(each("\r", " ", "; ", ""))) fails BadStandard { line: 1, .. }
 }
 
-// Returns the message for a line that comes after three good ones.
+// Returns the message for a line that comes after four good ones.
 fn mistake_in(line: Str) -> Text {
   start = "defect black counts 1/11 in primary\ngrade A pays 100 per kg\nmoisture 1% to 2%\n"
+    + "at most 1 primary defect per 9 g\n"
   _ = compile(start + line) catch bad {
-    expect bad.line == 4
+    expect bad.line == 5
     return bad.message
   }
 
@@ -85,7 +86,7 @@ test mistake_in {
   "defect sour counts 1 in black"    => "'black' is a defect, so it can't be a group"
   "defect sour counts 1 in sour"     => "'sour' is a defect, so it can't be a group"
   "defect a counts 1 in PRIMARY"     => "'PRIMARY' looks like a group above, but isn't typed the same way"
-  "defect a counts 1 in primáry"     => "accepted"
+  "defect a counts 1 in primáry"     => "no limit names the group 'primáry'"
   "defect sour counts 1/99991"       => "the defects' common denominator is over 1000000"
   "grade A pays 90 per kg"           => "there's already a grade named 'A'"
   "grade B pays 101 per kg"          => "grades go from best to worst, but this pays more than 'A'"
@@ -139,7 +140,15 @@ test "a limit on a group counts a kind that joins it further down" {
 test "a kind can't slip out of its group by a name that only looks the same" {
   group = each("Daño", "daño\u{a0}", "dan\u{303}o", "da\u{200b}ño", "\u{feff}daño")
   source = "defect black counts 1 in daño\ndefect sour counts 1 in {group}\ngrade A pays 5 per kg"
-  expect compile("{source}\nat most 0 daño defects per 350 g") fails BadStandard { line: 2, .. }
+  expect compile("{source}\nat most 0 daño defects per 350 g") fails BadStandard {
+    line: 2,
+    message: "'{group}' looks like a group above, but isn't typed the same way",
+  }
+}
+
+test "two groups can differ by just an accent" {
+  limit = "\nat most 1 primáry defect per 9 g"
+  expect compile(with_sour_in("primáry") + limit).defects.has_group("primáry")
 }
 
 fn with_sour_in(group: Str) -> Text {

@@ -9,10 +9,13 @@ const kinds = """
   grade A pays 1 per kg
   """
 
+// The group needs a limit, even in a test that gives grade A none.
+const lower_grade = "\ngrade B pays 1 per kg\nat most 9 primary defects per 100 g"
+
 // Returns how many beans go from each pile, of a sample that weighs 100 g in all.
 fn picked(limits: [Str], piles: [(Str, Int, Int)]) -> List<Int> {
   lines = limits.map(limit => "\nat most {limit} defects per 100 g")
-  standard = compile(kinds + lines.join(""))
+  standard = compile(kinds + lines.join("") + lower_grade)
   sample = sample_of([(17, 100_000 - piles.sum(pile => pile.2))], piles)
   left = pick(sample, standard.grades[0].defect_limits, standard.defects)
   List.filled_by(piles.size, at => piles[at].1 - left.piles[at].count)
