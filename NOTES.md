@@ -1,27 +1,5 @@
 # Notes
 
-## Open questions
-SPEC.md is silent on these. Each has the answer that the library gives today.
-- **Are defective beans sieved too?** No. They're picked out of the sample first, and only the sound
-  beans are sieved. So a size limit is a share of the sound beans' weight.
-- **Do the beans that are sorted out earn anything?** No. If the station buys them as pasilla,
-  sorting pays somewhat more often than the library says.
-- **Does the total payment allow for the work of sorting?** Yes. The station gives that cost for the
-  lot, and may give 0. It's the same for every plan.
-- **What is a lot with no grade worth?** Nothing. A buyer who takes any coffee can end the standard
-  with a grade that has no limits.
-- **Does a plan have to lose the least weight of all?** No. Its sieving does, but its picking may
-  lose more than it has to, since finding the best is a knapsack problem. In the worst case that's
-  known, it loses 6.5 g of 350 where 4.5 would do, and a grower with 500 kg is told not to sort when
-  that would gain 45,560 pesos. An exact search would mend that, but could be slow on a large sample.
-- **Should a plan leave a safety margin?** It leaves none. The example ticket says to sieve out
-  3.922 g, and a grower who sieves out 3.9 g misses the grade. Rounding up to the scale's step would
-  mend that, if the station said what the step is.
-- **How large a sample has to be accepted?** Up to ten million defective beans, far beyond a real
-  one. Where many limits break each other in turn, beans are picked one at a time. The slowest such
-  cases found took 0.02 s a grade for 3,000 beans and 20 limits, 6 s for 100,000 beans and 100
-  limits, and were stopped after 40 s at the largest size. A lower limit on beans would prevent that.
-
 ## Rules that must always hold
 1. **Every limit.** My lot gets a grade only if it meets every limit of that grade, and it gets the
    best such grade.
@@ -43,6 +21,13 @@ SPEC.md is silent on these. Each has the answer that the library gives today.
 12. **Every group.** Every group in an accepted standard is named by one of its limits.
 
 ## Other rules
+- Only the sound beans are sieved, so a size limit is a share of their weight.
+- Sorted-out beans earn nothing. The station gives the cost of sorting the lot, which may be 0, and
+  it's the same for every plan.
+- A lot with no grade is worth nothing. A buyer who takes any coffee can end the standard with a
+  grade that has no limits.
+- A plan's sieving loses the least that it can, but its picking need not be the lightest of all.
+- A plan has no safety margin.
 - A payment is rounded down to a peso, and what's left of a picked pile down to a milligram.
 - A plan that happens to reach a better grade than its target is paid for the better grade.
 - Of two plans that pay the same, the one for the better grade is advised.
@@ -70,3 +55,4 @@ SPEC.md is silent on these. Each has the answer that the library gives today.
   1,000,000,000 pesos per kg; limits per 100,000 g; a numerator of 100,000; and 1,000,000 for a
   denominator, or for the common denominator of a standard's defects. Those last are in lowest
   terms, and the numbers as they're written can be up to 2^56.
+- No time is promised for a sample that's far beyond a real one.

@@ -105,7 +105,7 @@ test "any other reason to refuse a lot comes before a forgotten pan" {
   expect appraise(standard, without_15, 500_000, 0) fails :missing_screen(15)
 }
 
-// This is the worst case that a search found. NOTES.md asks whether it's good enough.
+// This is the worst case that a search found. README.md gives its figures.
 test "a plan can lose 2 g more than the lightest, and so miss a gain" {
   standard = compile("""
     defect stone counts 5 in primary
