@@ -5,11 +5,13 @@
    best such grade.
 2. **Exact fractions.** My defects are never rounded. Three flaws of 1/3 are one defect, and four are
    more than one.
-3. **Plans work.** If I take out what a plan says, the smaller sample gets the plan's grade or a
-   better one.
+3. **Plans work.** If I dry and sort as a plan says, my lot gets the plan's grade or a better one,
+   and the promised payment.
 4. **Honest loss.** A plan takes out only what my sample has, and I'm told all the weight that I lose.
 5. **No missed grade.** I get a plan for each better grade, unless no sorting could reach it.
-6. **Sorting pays.** I'm told to sort only if I end up with more money.
+   If my coffee is too wet for it and can be dried, that's any sorting of the dried sample.
+6. **Advice pays.** I'm advised a plan only if it leaves me more money after its costs, and no other
+   plan would leave me more.
 7. **True reasons.** Good readings and good standards are never refused. If mine are, or I get no
    plan for a grade, the reason that I'm given is true.
 8. **Best price.** No other grade that my lot meets would pay me more.
@@ -19,20 +21,32 @@
 11. **Graded again.** The sample that a plan leaves can always be graded again, even if the plan
     empties the pan.
 12. **Every group.** Every group in an accepted standard is named by one of its limits.
+13. **Only water.** Drying takes out only water. I'm never promised more dry coffee than I brought.
 
 ## Other rules
 - Only the sound beans are sieved, so a size limit is a share of their weight.
 - Sorted-out beans earn nothing. The station gives the cost of sorting the lot, which may be 0, and
-  it's the same for every plan.
+  it's the same for every plan that takes beans out. A plan that only dries doesn't bear it.
 - A lot with no grade is worth nothing. A buyer who takes any coffee can end the standard with a
   grade that has no limits.
 - A plan's sieving loses the least that it can, but its picking need not be the lightest of all.
 - A plan has no safety margin.
 - A payment is rounded down to a peso, and what's left of a picked pile down to a milligram.
 - A plan that happens to reach a better grade than its target is paid for the better grade.
-- Of two plans that pay the same, the one for the better grade is advised.
-- Sorting doesn't change moisture, and drying is never planned. If both the moisture and the size
-  of the beans rule a grade out, the moisture is the reason that's given.
+- Of two plans with the same gain, the one for the better grade is advised.
+- Sorting doesn't change moisture, and nothing is ever wetted. A plan dries only if there's a dryer
+  and the coffee is too wet for its grade. It dries first, to the wettest that the grade allows.
+- Drying from m% to d% multiplies weights by (100 − m) / (100 − d). Each screen, the pan and each pile
+  is rounded down to a milligram, and the lot to a gram. Counts of beans stay the same.
+- Drying costs the dryer's fee, plus its price for the weight that the lot loses by it, rounded up to
+  a peso.
+- A sample can't be dried if that would leave no sound beans, or a defective bean under a milligram.
+  The reason is then still that the coffee is too wet.
+- If both the moisture and the size of the beans rule a grade out, the moisture is the reason that's
+  given, unless a dryer can mend it. The size is then judged on the dried sample, where a screen whose
+  weight was rounded down to 0 holds no beans.
+- A dryer's fee and its price are each from 0 to 1,000,000,000 pesos, even if the lot needs no drying.
+  That's checked straight after the cost of sorting, which comes first.
 - A standard can ask for large beans, but can't set a largest size.
 - A standard needs a grade. It can't repeat the name of a grade or a defect, give a defect and a
   group the same name, or give a grade two moisture ranges, or one with the wetter end first.
@@ -48,8 +62,8 @@
 - A missing pan is the reason that's given only if there's no other reason to refuse the lot.
 - A sample needs some sound beans, can't repeat a screen or a defect, and each of its defective beans
   has to weigh at least a milligram. Its defects' names have to be UTF-8.
-- The example station refuses readings that give the lot, the cost of sorting or the moisture twice,
-  or that have a zero byte.
+- The example station refuses readings that give the lot, the cost of sorting, the dryer or the
+  moisture twice, or that have a zero byte.
 - So that the arithmetic stays exact, these are the largest numbers that are accepted: screen 64; 100
   kinds of defect in a sample; 100,000 beans and 100 kg in a reading; a lot of 1,000 tonnes;
   1,000,000,000 pesos per kg; limits per 100,000 g; a numerator of 100,000; and 1,000,000 for a
