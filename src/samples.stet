@@ -326,3 +326,73 @@ pub fn Sample.with_pile(take self, at: Size, take pile: Pile) -> Sample {
   @piles[at] = pile
   self
 }
+
+// Returns what some coffee weighs once it's dried from one moisture to another, rounded down.
+pub fn dried_weight(weight: Int, from: Share, to: Share) -> Int {
+  require 0 <= weight <= 1_000_000_000 and to < from
+
+  claim is_dried_weight(result, weight, from, to) and 0 <= result <= weight
+
+  weight * (whole_share - from) / (whole_share - to)
+}
+
+// **Only water.** `dried` is the greatest weight that holds no more dry matter than there was.
+pub spec fn is_dried_weight(dried: Int, weight: Int, from: Int, to: Int) -> Bool {
+  dried * (10_000 - to) <= weight * (10_000 - from) < (dried + 1) * (10_000 - to)
+}
+
+// Returns the sample at a lower moisture, with each bean still on its screen or in its pile. That's
+// none if it would have no sound beans, or a defective bean under a milligram.
+pub fn Sample.dried_to(self, moisture: Share) -> Sample? {
+  require moisture < @moisture
+
+  claim (result is not none) == can_be_dried(self, moisture)
+  claim if result is some(dried) {
+    dried.moisture == moisture
+      and is_dried_from(dried, self)
+      and whole_weight(dried) <= whole_weight(self)
+  }
+
+  sieves = @sieves.map(sieve => Sieve {
+    screen: sieve.screen,
+    milligrams: dried_weight(sieve.milligrams, @moisture, moisture),
+  })
+
+  if sieves.all(sieve => sieve.milligrams == 0) { return none }
+
+  var piles = List<Pile>()
+  for pile in @piles {
+    milligrams = dried_weight(pile.milligrams, @moisture, moisture)
+    if not is_possible_pile(pile.count, milligrams) { return none }
+    piles.push(Pile { ..pile, milligrams })
+  }
+
+  Sample { moisture, sieves, piles }
+}
+
+// Some screen keeps a milligram, and each pile keeps one for each of its beans.
+pub spec fn can_be_dried(sample: Sample, moisture: Int) -> Bool {
+  (before, after) = (10_000 - sample.moisture, 10_000 - moisture)
+  (any sieve in sample.sieves { sieve.milligrams * before >= after })
+    and every pile in sample.piles { pile.milligrams * before >= pile.count * after }
+}
+
+// The screens, the piles and their counts are the same, and each has lost just its water.
+pub spec fn is_dried_from(dried: Sample, wet: Sample) -> Bool {
+  dried.sieves.size == wet.sieves.size
+    and dried.piles.size == wet.piles.size
+    and (every at, sieve in dried.sieves {
+      sieve.screen == wet.sieves[at].screen
+        and is_dried_weight(
+          sieve.milligrams,
+          wet.sieves[at].milligrams,
+          wet.moisture,
+          dried.moisture,
+        )
+    })
+    and every at, pile in dried.piles {
+      pile.name == wet.piles[at].name
+        and pile.count == wet.piles[at].count
+        and is_dried_weight(pile.milligrams, wet.piles[at].milligrams, wet.moisture, dried.moisture)
+    }
+}

@@ -46,6 +46,28 @@ test "the largest readings are accepted" {
   expect sample.milligrams() == 200_000_000
 }
 
+test "drying rounds each weight down, and keeps every bean" {
+  wet = sample_of(
+    [(17, 338_800), (14, 0), (0, 10_000)],
+    [("black", 8, 1_200), ("sour", 0, 0)],
+    1400,
+  )
+  expect wet.dried_to(1200)
+    == sample_of([(17, 331_100), (14, 0), (0, 9_772)], [("black", 8, 1_172), ("sour", 0, 0)], 1200)
+}
+
+test "a sample can't be dried if no sound beans would be left" {
+  expect sample_of([(17, 100_000_000)], [], 10_000).dried_to(each(0, 9_999)) is none
+  expect sample_of([(17, 1), (0, 1)], [("black", 1, 150)], 1400).dried_to(1200) is none
+  expect sample_of([(17, 1), (0, 2)], [], 1400).dried_to(1200)?.milligrams() == 1
+}
+
+test "a sample can't be dried if a defective bean would be under a milligram" {
+  expect sample_of([(17, 9_000)], [("black", 5, 5)], 1400).dried_to(1200) is none
+  expect sample_of([(17, 9_000)], [("black", 5, 6)], 1400).dried_to(1200)
+    == sample_of([(17, 8_795)], [("black", 5, 5)], 1200)
+}
+
 fn message_for(bad: BadSample) -> Text { bad.message() }
 
 // A message counts the readings from 1.
