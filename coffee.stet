@@ -57,7 +57,7 @@ export fn appraise(
     every rank, upgrade in result.upgrades {
       upgrade.target.rank == rank
         and is_offer_in(upgrade.target, standard)
-        and is_right_outcome(upgrade.outcome, standard, rank, sample, lot_grams)
+        and is_right_outcome(upgrade.outcome, standard, rank, sample, lot_grams, none)
     }
   }
 

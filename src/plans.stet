@@ -1,4 +1,5 @@
-// Plans the sorting that would lift a lot to one grade.
+// Plans the drying and sorting that would lift a lot to one grade.
+import ./dryers { Dryer, Drying, is_right_drying }
 import ./picking { has_none_to_spare, pick }
 import ./quotes { LotGrams, Quote, is_right_quote, quote_checked_lot }
 import ./samples {
@@ -10,7 +11,8 @@ import ./standards { Grade, Standard, satisfies, satisfies_moisture }
 // The beans that go from one pile, and what they weigh together.
 pub data PickedBeans { name: Text, count: Int, milligrams: Int }
 
-// What to take out of the sample. The lot is sorted in the same proportions.
+// What to take out of the sample. The lot is sorted in the same proportions. If the plan dries,
+// that comes first, and the beans that go are given in dried weights.
 pub data Plan {
   // The sound beans to take off each of the sample's screens, largest screen first. Some may be 0.
   sieve_out: List<SieveReading>,
@@ -19,20 +21,53 @@ pub data Plan {
   pick_out: List<PickedBeans>,
   // The sample that's left.
   remaining: Sample,
+  // These two include any water. The lot's is rounded up to a whole gram.
   sample_milligrams_lost: Int,
-  // This is rounded up to a whole gram.
   lot_grams_lost: Int,
   // What the sorted lot would get, which may be a better grade than the plan aimed for.
   quote: Quote,
+  // This is none unless the coffee is too wet for the grade.
+  drying: Drying?,
+  // This is false if drying is enough.
+  takes_beans_out: Bool,
 }
 
-// A plan, or the reason that no sorting can reach the grade.
+// A plan, or the reason that there's none.
 pub type Outcome = planned(Plan) | too_dry | too_wet | beans_too_small
 
-pub fn plan_for(standard: Standard, rank: Size, sample: Sample, lot_grams: LotGrams) -> Outcome {
+pub fn plan_for(
+  standard: Standard,
+  rank: Size,
+  sample: Sample,
+  lot_grams: LotGrams,
+  dryer: Dryer? = none,
+) -> Outcome {
   require rank < standard.grades.size
 
-  claim is_right_outcome(result, standard, rank, sample, lot_grams)
+  claim is_right_outcome(result, standard, rank, sample, lot_grams, dryer)
+
+  if dryer is some(station_dryer)
+      and standard.grades[rank].moisture is some(range)
+      and sample.moisture > range.wettest {
+    dried = sample.dried_to(range.wettest) else return :too_wet
+    drying = station_dryer.drying(sample, dried, lot_grams)
+    return plan_sorting(standard, rank, dried, lot_grams - drying.lot_grams_lost, drying)
+  }
+
+  plan_sorting(standard, rank, sample, lot_grams, none)
+}
+
+// From here on, the sample and the lot are as they are after any drying.
+fn plan_sorting(
+  standard: Standard,
+  rank: Size,
+  sample: Sample,
+  lot_grams: LotGrams,
+  drying: Drying?,
+) -> Outcome {
+  require rank < standard.grades.size
+
+  claim is_right_sorting(result, standard, rank, sample, lot_grams, drying)
 
   grade = standard.grades[rank]
   if grade.is_too_dry(sample) { return :too_dry }
@@ -41,14 +76,20 @@ pub fn plan_for(standard: Standard, rank: Size, sample: Sample, lot_grams: LotGr
   // Sieving comes first. It lowers the defects that are allowed, while picking changes no sizes.
   sieved = sieve(sample, grade.size_limits) else return :beans_too_small
   remaining = pick(sieved, grade.defect_limits, standard.defects)
-  :planned(describe(remaining, standard, sample, lot_grams))
+  :planned(describe(remaining, standard, sample, lot_grams, drying))
 }
 
-fn describe(remaining: Sample, standard: Standard, sample: Sample, lot_grams: LotGrams) -> Plan {
+fn describe(
+  remaining: Sample,
+  standard: Standard,
+  sample: Sample,
+  lot_grams: LotGrams,
+  drying: Drying?,
+) -> Plan {
   proved require is_sorted_from(remaining, sample)
 
   claim result.remaining == remaining and is_right_quote(result.quote, standard, remaining)
-  claim accounts_for_everything(result, sample, lot_grams)
+  claim result.drying == drying and accounts_for_everything(result, sample, lot_grams)
 
   sieve_out = List.filled_by(sample.sieves.size, at => SieveReading {
     screen: sample.sieves[at].screen,
@@ -61,38 +102,71 @@ fn describe(remaining: Sample, standard: Standard, sample: Sample, lot_grams: Lo
     milligrams: sample.piles[at].milligrams - remaining.piles[at].milligrams,
   })
 
+  sorted_out = sample.milligrams() - remaining.milligrams()
   grams_left = Int(i128(lot_grams) * remaining.milligrams() / sample.milligrams())
   Plan {
     sieve_out,
     pick_out,
     remaining,
-    sample_milligrams_lost: sample.milligrams() - remaining.milligrams(),
-    lot_grams_lost: lot_grams - grams_left,
+    sample_milligrams_lost: (drying?.sample_milligrams_lost else 0) + sorted_out,
+    lot_grams_lost: (drying?.lot_grams_lost else 0) + lot_grams - grams_left,
     quote: quote_checked_lot(standard, remaining, grams_left),
+    drying,
+    takes_beans_out: sorted_out > 0,
   }
 }
 
+// A plan dries just if there's a dryer and the coffee is too wet for the grade. The dried sample
+// and the dried lot are then sorted as any others are.
 pub spec fn is_right_outcome(
   outcome: Outcome,
   standard: Standard,
   rank: Int,
   sample: Sample,
   lot_grams: Int,
+  dryer: Dryer?,
 ) -> Bool {
   grade = standard.grades.get(rank) else return false
-  :planned(plan) = outcome else {
-    // **No missed grade.**
-    return is_right_reason(outcome, sample, grade) and every other: Sample {
-      if is_sorted_from(other, sample) { not satisfies(other, grade, standard.defects) }
-    }
+  if dryer is some(station_dryer)
+      and grade.moisture is some(range)
+      and sample.moisture > range.wettest {
+    dried = sample.dried_to(range.wettest) else return outcome is :too_wet
+    :planned(plan) = outcome else return is_out_of_reach(outcome, dried, grade, standard)
+    drying = plan.drying else return false
+    dried_grams = lot_grams - drying.lot_grams_lost
+    return is_right_drying(drying, station_dryer, sample, dried, lot_grams)
+      and is_right_sorting(outcome, standard, rank, dried, dried_grams, drying)
   }
+
+  is_right_sorting(outcome, standard, rank, sample, lot_grams, none)
+}
+
+spec fn is_right_sorting(
+  outcome: Outcome,
+  standard: Standard,
+  rank: Int,
+  sample: Sample,
+  lot_grams: Int,
+  drying: Drying?,
+) -> Bool {
+  grade = standard.grades.get(rank) else return false
+  :planned(plan) = outcome else return is_out_of_reach(outcome, sample, grade, standard)
 
   // **Plans work.**
   satisfies(plan.remaining, grade, standard.defects)
     and is_right_quote(plan.quote, standard, plan.remaining)
     and (plan.quote.grade is some(reached) and reached.rank <= rank)
+    and plan.drying == drying
     and accounts_for_everything(plan, sample, lot_grams)
     and is_sparing(plan.remaining, sample, grade, standard)
+    and plan.takes_beans_out == not satisfies(sample, grade, standard.defects)
+}
+
+// **No missed grade.**
+spec fn is_out_of_reach(reason: Outcome, sample: Sample, grade: Grade, standard: Standard) -> Bool {
+  is_right_reason(reason, sample, grade) and every other: Sample {
+    if is_sorted_from(other, sample) { not satisfies(other, grade, standard.defects) }
+  }
 }
 
 // **True reasons.** Beans are only called too small if the moisture is right, and a screen that has
@@ -124,14 +198,17 @@ spec fn is_sorted_from(left: Sample, sample: Sample) -> Bool {
 }
 
 // **Honest loss.** What goes and what stays add up to what there was, and the lot loses the same
-// share of its weight as the sample.
+// share of its weight as the sample. The losses also count any water that was taken out before.
 spec fn accounts_for_everything(plan: Plan, sample: Sample, lot_grams: Int) -> Bool {
   left = plan.remaining
   is_sorted_from(left, sample)
     and lists_sieved_beans(plan.sieve_out, left, sample)
     and lists_picked_beans(plan.pick_out, left, sample)
-    and plan.sample_milligrams_lost + whole_weight(left) == whole_weight(sample)
-    and plan.lot_grams_lost + plan.quote.lot_grams == lot_grams
+    and plan.takes_beans_out == (whole_weight(left) < whole_weight(sample))
+    and plan.sample_milligrams_lost + whole_weight(left)
+      == whole_weight(sample) + (plan.drying?.sample_milligrams_lost else 0)
+    and plan.lot_grams_lost + plan.quote.lot_grams
+      == lot_grams + (plan.drying?.lot_grams_lost else 0)
     and 0
       <= lot_grams * whole_weight(left) - plan.quote.lot_grams * whole_weight(sample)
       < whole_weight(sample)
