@@ -1,8 +1,9 @@
-// Grades a coffee sample by a buyer's standard, and works out whether sorting the lot would pay.
-// C can call each `export fn` here and in the modules under src/.
+// Grades a coffee sample by a buyer's standard, and works out whether drying or sorting the lot
+// would pay. C can call each `export fn` here and in the modules under src/.
 import ./src/compiler { compile }
+import ./src/dryers { Charge, Dryer }
 import ./src/meaning { are_read_from, rank_at }
-import ./src/plans { Outcome, is_right_outcome, plan_for }
+import ./src/plans { Outcome, Plan, is_right_outcome, plan_for }
 import ./src/quotes { Offer, Quote, is_offer_in, is_right_quote, is_right_refusal, offer_at, quote }
 import ./src/samples { Sample, whole_weight }
 import ./src/standards {
@@ -16,7 +17,7 @@ must not panic
 // A better grade than the lot has, and how to reach it.
 pub data Upgrade { target: Offer, outcome: Outcome }
 
-// The advice to sort. `gain` is the extra pesos, after the cost of sorting.
+// The advice to follow an upgrade's plan. `gain` is the extra pesos, after that plan's costs.
 pub data Advice { upgrade: Size, gain: Int }
 
 pub data Appraisal {
@@ -24,7 +25,7 @@ pub data Appraisal {
   quote: Quote,
   // One for each better grade, with the best first.
   upgrades: List<Upgrade>,
-  // This names the upgrade that pays most, or is none if it's best to sell the lot as it stands.
+  // This names the upgrade that gains most, or is none if it's best to sell the lot as it stands.
   advice: Advice?,
 }
 
@@ -45,77 +46,157 @@ export fn appraise(
   }
 
   claim if succeeds {
-    result.quote.lot_grams == lot_grams and is_right_quote(result.quote, standard, sample)
+    is_right_appraisal(result, standard, sample, lot_grams, sorting_cost, none)
   }
 
-  // **Plans work, honest loss** and **no missed grade.**
+  // Without a dryer, each plan bears the cost of sorting and no other.
   claim if succeeds {
-    result.upgrades.size == (result.quote.grade?.rank else standard.grades.size)
-  }
-
-  claim if succeeds {
-    every rank, upgrade in result.upgrades {
-      upgrade.target.rank == rank
-        and is_offer_in(upgrade.target, standard)
-        and is_right_outcome(upgrade.outcome, standard, rank, sample, lot_grams, none)
+    every upgrade in result.upgrades {
+      if upgrade.outcome is :planned(plan) { plan.takes_beans_out and plan.drying is none }
     }
   }
 
-  // **Sorting pays.**
+  if sorting_cost < 0 { fail :negative_sorting_cost }
+  plan_upgrades(standard, sample, quote(standard, sample, lot_grams), sorting_cost, none)
+}
+
+// Appraises a lot at a station that has a dryer. If the coffee is too wet for a better grade, that
+// grade's plan dries it first. That costs `drying_fee` pesos for the lot, and `water_price` for
+// each kg of water.
+export fn appraise_with_dryer(
+  standard: Standard,
+  sample: Sample,
+  lot_grams: Int,
+  sorting_cost: Int,
+  drying_fee: Int,
+  water_price: Int,
+) -> Appraisal fails Refusal {
+  spec are_good_charges = 0 <= drying_fee <= 1_000_000_000 and 0 <= water_price <= 1_000_000_000
+
+  claim terminates
+  claim succeeds
+    == (0 <= lot_grams <= 1_000_000_000
+      and sorting_cost >= 0
+      and are_good_charges
+      and is_gradable(sample, standard))
+  claim if fails refusal {
+    if sorting_cost < 0 {
+      refusal is :negative_sorting_cost
+    } else if not are_good_charges {
+      refusal is :bad_drying_charge
+    } else {
+      is_right_refusal(refusal, standard, sample, lot_grams)
+    }
+  }
+
   claim if succeeds {
-    is_best_advice(result.advice, result.upgrades, result.quote.payment + sorting_cost)
+    dryer = Dryer { fee: drying_fee, water_price }
+    is_right_appraisal(result, standard, sample, lot_grams, sorting_cost, dryer)
   }
 
   if sorting_cost < 0 { fail :negative_sorting_cost }
-  unsorted = quote(standard, sample, lot_grams)
+  dryer = Dryer {
+    fee: Charge.of(drying_fee) else fail :bad_drying_charge,
+    water_price: Charge.of(water_price) else fail :bad_drying_charge,
+  }
+
+  plan_upgrades(standard, sample, quote(standard, sample, lot_grams), sorting_cost, dryer)
+}
+
+fn plan_upgrades(
+  standard: Standard,
+  sample: Sample,
+  take unsorted: Quote,
+  sorting_cost: Int,
+  dryer: Dryer?,
+) -> Appraisal {
+  proved require sorting_cost >= 0 and is_right_quote(unsorted, standard, sample)
+
+  claim is_right_appraisal(result, standard, sample, old unsorted.lot_grams, sorting_cost, dryer)
 
   better_grades = unsorted.grade?.rank else standard.grades.size
   upgrades = List.filled_by(better_grades, rank => Upgrade {
     target: offer_at(standard, rank),
-    outcome: plan_for(standard, rank, sample, unsorted.lot_grams),
+    outcome: plan_for(standard, rank, sample, unsorted.lot_grams, dryer),
   })
 
   advice = advise(upgrades, unsorted, sorting_cost)
   Appraisal { quote: unsorted, upgrades, advice }
 }
 
+// **Plans work, honest loss, no missed grade** and **advice pays.**
+spec fn is_right_appraisal(
+  appraisal: Appraisal,
+  standard: Standard,
+  sample: Sample,
+  lot_grams: Int,
+  sorting_cost: Int,
+  dryer: Dryer?,
+) -> Bool {
+  appraisal.quote.lot_grams == lot_grams
+    and is_right_quote(appraisal.quote, standard, sample)
+    and appraisal.upgrades.size == (appraisal.quote.grade?.rank else standard.grades.size)
+    and (every rank, upgrade in appraisal.upgrades {
+      upgrade.target.rank == rank
+        and is_offer_in(upgrade.target, standard)
+        and is_right_outcome(upgrade.outcome, standard, rank, sample, lot_grams, dryer)
+    })
+    and is_best_advice(appraisal.advice, appraisal.upgrades, appraisal.quote.payment, sorting_cost)
+}
+
 fn advise(upgrades: [Upgrade], unsorted: Quote, sorting_cost: Int) -> Advice? {
   require sorting_cost >= 0
 
-  claim is_best_advice(result, upgrades, unsorted.payment + sorting_cost)
+  claim is_best_advice(result, upgrades, unsorted.payment, sorting_cost)
 
   var best: Advice? = none
   for at, upgrade in upgrades {
     :planned(plan) = upgrade.outcome else continue
-    extra = plan.quote.payment - unsorted.payment
-    if extra <= sorting_cost { continue }
 
-    gain = extra - sorting_cost
+    // The cost of sorting can be any Int, so it's compared before it's subtracted.
+    extra = plan.quote.payment - unsorted.payment - (plan.drying?.cost else 0)
+    sorting = if plan.takes_beans_out { sorting_cost } else { 0 }
+    if extra <= sorting { continue }
+
+    gain = extra - sorting
     if gain > (best?.gain else 0) { best = Advice { upgrade: at, gain } }
   }
 
   best
 }
 
-// The advised plan pays more than it takes to break even, and no other plan pays more than it does.
-// If there's no advice, no plan does better than break even.
-spec fn is_best_advice(advice: Advice?, upgrades: [Upgrade], break_even: Int) -> Bool {
+// The advised plan leaves more money than the lot is paid as it stands, and no other plan leaves
+// more than it does. If there's no advice, no plan leaves more than that payment.
+spec fn is_best_advice(
+  advice: Advice?,
+  upgrades: [Upgrade],
+  payment: Int,
+  sorting_cost: Int,
+) -> Bool {
+  most = payment + (advice?.gain else 0)
   if advice is some(chosen) {
     upgrade = upgrades.get(chosen.upgrade) else return false
     :planned(advised) = upgrade.outcome else return false
-    if chosen.gain <= 0 or advised.quote.payment != break_even + chosen.gain { return false }
+    if chosen.gain <= 0 or money_left(advised, sorting_cost) != most { return false }
 
-    // Of two plans that pay the same, the better grade's is advised.
+    // Of two plans with the same gain, the better grade's is advised.
     if any better in upgrades[..chosen.upgrade] {
-      better.outcome is :planned(plan) and plan.quote.payment == advised.quote.payment
+      better.outcome is :planned(plan) and money_left(plan, sorting_cost) == most
     } {
       return false
     }
   }
 
   every other in upgrades {
-    if other.outcome is :planned(plan) { plan.quote.payment <= break_even + (advice?.gain else 0) }
+    if other.outcome is :planned(plan) { money_left(plan, sorting_cost) <= most }
   }
+}
+
+// A plan bears the cost of drying only if it dries, and of sorting only if it takes beans out.
+spec fn money_left(plan: Plan, sorting_cost: Int) -> Int {
+  plan.quote.payment
+    - (if plan.drying is some(drying) { drying.cost } else { 0 })
+    - (if plan.takes_beans_out { sorting_cost } else { 0 })
 }
 
 // **Graded again.** A grower who follows any plan and comes back to the station isn't turned away,

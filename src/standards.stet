@@ -142,6 +142,7 @@ pub type Refusal =
   | unknown_defect(Text)
   // Without this screen, nobody knows how many of the beans it would hold. The pan is screen 0.
   | missing_screen(Int)
+  | bad_drying_charge
 
 export fn Refusal.message(self) -> Text {
   match self {
@@ -150,6 +151,7 @@ export fn Refusal.message(self) -> Text {
     :unknown_defect(name) => "the standard has no defect named '{name}'"
     :missing_screen(screen) if screen == pan => "the standard needs a reading for the pan"
     :missing_screen(screen) => "the standard needs a reading for screen {screen}"
+    :bad_drying_charge => "a charge for drying has to be from 0 to 1,000,000,000 pesos"
   }
 }
 
@@ -199,6 +201,6 @@ pub spec fn is_real_mismatch(refusal: Refusal, sample: Sample, standard: Standar
       and ((screen == 0 and limits_size(standard)) or any grade in standard.grades {
         any limit in grade.size_limits { limit.screen == screen }
       })
-    :bad_lot_weight | :negative_sorting_cost => false
+    :bad_lot_weight | :negative_sorting_cost | :bad_drying_charge => false
   }
 }

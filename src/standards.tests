@@ -67,4 +67,5 @@ test message_for {
   :unknown_defect("blak") => "the standard has no defect named 'blak'"
   :missing_screen(15)     => "the standard needs a reading for screen 15"
   :missing_screen(0)      => "the standard needs a reading for the pan"
+  :bad_drying_charge      => "a charge for drying has to be from 0 to 1,000,000,000 pesos"
 }
