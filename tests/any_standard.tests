@@ -4,7 +4,7 @@ import random { Rng }
 import /src/compiler { BadStandard, compile }
 import /src/standards { Refusal }
 import ./model {
-  Allowance, Beans, Buyer, Class, Flaw, Limit, Number, compare, decimal_of, ratio, whole,
+  Allowance, Beans, Buyer, Class, Flaw, Limit, Number, Tariff, compare, decimal_of, ratio, whole,
 }
 
 const screens: List<Int> = [14, 0, 64, 17, 1, 15]
@@ -86,6 +86,33 @@ test "an appraisal by any standard agrees with the model" (seed: u64) {
   for _ in 0..5 {
     beans = draw_beans(edit rng, buyer.flaws.size)
     _ = compare(buyer, beans, rng.below(1_000_000), rng.below(100_000))
+  }
+}
+
+// Most are a little wet. The rest are so wet, or so light, that rounding decides what's left.
+fn draw_wet_beans(edit rng: Rng, kinds: Int) -> Beans {
+  var beans = draw_beans(edit rng, kinds)
+  beans.moisture = match rng.below(8) {
+    0 => rng.below(10_001)
+    1 => 10_000 - rng.below(3)
+    else => 1_100 + rng.below(400)
+  }
+
+  if rng.below(4) == 0 {
+    for edit sieve in beans.sieves { sieve.1 = min(sieve.1, 1 + rng.below(3)) }
+    for edit pile in beans.piles { pile.1 = min(pile.1, pile.0 + rng.below(8)) }
+  }
+
+  beans
+}
+
+test "an appraisal with a dryer agrees with the model" (seed: u64) {
+  var rng = random.new(seed)
+  buyer = draw_buyer(edit rng)
+  for _ in 0..20 {
+    beans = draw_wet_beans(edit rng, buyer.flaws.size)
+    tariff = Tariff { fee: rng.below(2) * rng.below(500_000), price: rng.below(20_000) }
+    _ = compare(buyer, beans, rng.below(1_000_000), rng.below(2) * rng.below(2_000_000), tariff)
   }
 }
 

@@ -1,9 +1,11 @@
 // A slow model of the library, from a standard's text to the advice. It's written from SPEC.md and
 // README.md, and only `compare` calls the library's code.
-import /coffee { appraise }
+import /coffee { appraise, appraise_with_dryer }
 import /src/compiler { compile }
+import /src/dryers { Drying }
 import /src/fixtures { sample_of }
 import /src/plans { Outcome }
+import /src/samples { Sample }
 
 // A number, and the way that the buyer writes it.
 pub data Number { above: Int, below: Int, written: Text }
@@ -153,17 +155,53 @@ pub fn Buyer.missing_screen(self, beans: Beans) -> Int? {
   needed.first_where(screen => not beans.sieves.any(sieve => sieve.0 == screen))
 }
 
+// A dryer's fee for a lot, and its price for a kg of water.
+pub data Tariff { fee: Int, price: Int }
+
+// Returns the beans and the lot's grams as a grade's plan starts to sort them. They're as they came
+// unless they're too wet for the grade, and would still make a sample once they're dried.
+fn Buyer.dry(self, beans: Beans, lot_grams: Int, rank: Int) -> (Beans, Int) {
+  for limit in @grades[rank].limits {
+    :moisture(_, wettest) = limit else continue
+    moisture = wettest.above * 100 / wettest.below
+    if beans.moisture <= moisture { continue }
+
+    (above, below) = (10_000 - beans.moisture, 10_000 - moisture)
+    sieves = beans.sieves.map(((screen, milligrams)) => (screen, milligrams * above / below))
+    piles = beans.piles.map(((count, milligrams)) => (count, milligrams * above / below))
+    if sieves.any(sieve => sieve.1 > 0) and piles.all(pile => pile.1 >= pile.0) {
+      return (Beans { moisture, sieves, piles }, lot_grams * above / below)
+    }
+  }
+
+  (beans, lot_grams)
+}
+
+fn Buyer.sample(self, beans: Beans) -> Sample {
+  piles = List.filled_by(beans.piles.size, at => {
+    (@flaws[at].name[..], beans.piles[at].0, beans.piles[at].1)
+  })
+
+  sample_of(beans.sieves, piles, beans.moisture)
+}
+
 // The beans after a plan's sieving, and after its picking too.
 pub data Sorting { rank: Int, sieved: Beans, picked: Beans }
 
 // Checks an appraisal against the model, and returns what each of its plans does.
-pub fn compare(buyer: Buyer, beans: Beans, lot_grams: Int, cost: Int) -> List<Sorting> {
-  piles = List.filled_by(beans.piles.size, at => {
-    (buyer.flaws[at].name[..], beans.piles[at].0, beans.piles[at].1)
-  })
-
-  sample = sample_of(beans.sieves, piles, beans.moisture)
-  appraisal = appraise(compile(buyer.source()), sample, lot_grams, cost)
+pub fn compare(
+  buyer: Buyer,
+  beans: Beans,
+  lot_grams: Int,
+  cost: Int,
+  dryer: Tariff? = none,
+) -> List<Sorting> {
+  sample = buyer.sample(beans)
+  standard = compile(buyer.source())
+  appraisal = match dryer {
+    some(tariff) => appraise_with_dryer(standard, sample, lot_grams, cost, tariff.fee, tariff.price)
+    none => appraise(standard, sample, lot_grams, cost)
+  }
 
   unsorted = appraisal.quote
   (above, below) = buyer.equivalents(beans, none)
@@ -175,16 +213,36 @@ pub fn compare(buyer: Buyer, beans: Beans, lot_grams: Int, cost: Int) -> List<So
   var best_gain = 0, best_rank: Int? = none, sortings = List<Sorting>()
   for rank, upgrade in appraisal.upgrades {
     expect upgrade.target.name == "Tipo {rank}"
+    (dried, dried_grams) = if dryer is none {
+      (beans, lot_grams)
+    } else {
+      buyer.dry(beans, lot_grams, rank)
+    }
+
     :planned(plan) = upgrade.outcome else {
       // Not even the largest sound beans would do, on their own.
-      largest = beans.sieves.filter(sieve => sieve.1 > 0).max() else panic("there are beans")
-      alone = Beans { ..beans, sieves: [largest], piles: beans.piles.map(_ => (0, 0)) }
+      largest = dried.sieves.filter(sieve => sieve.1 > 0).max() else panic("there are beans")
+      alone = Beans { ..dried, sieves: [largest], piles: dried.piles.map(_ => (0, 0)) }
       expect not buyer.accepts(alone, rank)
-      expect upgrade.outcome == buyer.reason(beans, rank)
+      expect upgrade.outcome == buyer.reason(dried, rank)
       continue
     }
 
-    var sieved = copy beans
+    var costs = 0
+    if dryer is some(tariff) and dried.moisture != beans.moisture {
+      water = lot_grams - dried_grams
+      costs = tariff.fee + (water * tariff.price + 999) / 1_000
+      expect plan.drying == Drying {
+        moisture: dried.moisture,
+        sample_milligrams_lost: beans.weight() - dried.weight(),
+        lot_grams_lost: water,
+        cost: costs,
+      }
+    } else {
+      expect plan.drying is none
+    }
+
+    var sieved = copy dried
     for out in plan.sieve_out {
       edit sieve = sieved.sieves.first_where(sieve => sieve.0 == out.screen) else panic("no sieve")
       sieve.1 -= out.milligrams
@@ -192,15 +250,20 @@ pub fn compare(buyer: Buyer, beans: Beans, lot_grams: Int, cost: Int) -> List<So
 
     var picked = copy sieved
     for at, out in plan.pick_out {
-      picked.piles[at] = part_of(beans.piles[at], beans.piles[at].0 - out.count)
+      picked.piles[at] = part_of(dried.piles[at], dried.piles[at].0 - out.count)
     }
 
-    grams_left = lot_grams * picked.weight() / beans.weight()
-    expect buyer.accepts(picked, rank)
+    expect plan.takes_beans_out == (picked != dried)
+    expect plan.takes_beans_out == not buyer.accepts(dried, rank)
+    if picked != dried { costs += cost }
+
+    grams_left = dried_grams * picked.weight() / dried.weight()
+    expect buyer.accepts(picked, rank) and plan.remaining == buyer.sample(picked)
+    expect plan.sample_milligrams_lost == beans.weight() - picked.weight()
     expect plan.lot_grams_lost == lot_grams - grams_left
     expect plan.quote.payment == buyer.payment(picked, grams_left)
 
-    gain = plan.quote.payment - cost - unsorted.payment
+    gain = plan.quote.payment - costs - unsorted.payment
     if gain > best_gain { (best_gain, best_rank) = (gain, rank) }
     sortings.push(Sorting { rank, sieved, picked })
   }
