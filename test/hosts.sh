@@ -23,10 +23,12 @@ build station
 dist/station hosts/c/mirador.standard < hosts/c/lot.txt > dist/ticket.txt
 diff hosts/c/ticket.txt dist/ticket.txt
 
-# Edits the example's readings with sed, and expects an exit status and some text in the output.
+# Edits the readings with sed, and expects an exit status and some text in the output.
+standard=hosts/c/mirador.standard
+readings=hosts/c/lot.txt
 expect() {
   status=0
-  output=$(sed "$1" hosts/c/lot.txt | dist/station hosts/c/mirador.standard 2>&1) || status=$?
+  output=$(sed "$1" "$readings" | dist/station "$standard" 2>&1) || status=$?
   case "$status $output" in
     "$2 "*"$3"*) ;;
     *) echo "after '$1', expected $2 and '$3', but got $status and '$output'"; exit 1 ;;
@@ -83,3 +85,49 @@ dist/station dist/bad.standard < hosts/c/lot.txt > dist/refusal.txt 2>&1 || stat
 test "$status" = 1
 echo "station: dist/bad.standard:17: grades go from best to worst, but this pays more than 'Supremo'" |
   diff - dist/refusal.txt
+
+# The example lot at 12.6%, at a station that has a dryer. At its own moisture, nothing changes.
+readings=hosts/c/wet_lot.txt
+dist/station "$standard" < "$readings" > dist/ticket.txt
+diff hosts/c/wet_ticket.txt dist/ticket.txt
+sed 's/moisture .*/moisture 1120/' "$readings" | dist/station "$standard" > dist/ticket.txt
+diff hosts/c/ticket.txt dist/ticket.txt
+expect '/drying/d' 0 "For Supremo:
+  the coffee is too wet
+For Excelso:
+  the coffee is too wet
+Advice: don't sort"
+
+bad_charge="a charge for drying has to be from 0 to 1,000,000,000 pesos"
+expect 's/drying .*/drying -1 3000/' 1 "$bad_charge"
+expect 's/drying .*/drying 50000 1000000001/; /sieve 0/d' 1 "$bad_charge"
+expect 's/drying .*/drying -1 3000/; s/sorting .*/sorting -1/' 1 "the cost of sorting is negative"
+expect 's/drying .*/drying 50000/' 1 "line 3 isn't a reading"
+expect 's/drying .*/drying 50000 3k/' 1 "can't read '3k' as a whole number"
+expect '1s/^/drying 0 0\ndrying 0 0\n/' 1 "line 2 repeats 'drying'"
+
+# A lot that needs only drying.
+standard=dist/a_b_c.standard
+cat > "$standard" <<END
+defect black counts 1
+grade A pays 24000 per kg
+  moisture 10% to 12%
+  at least 90% on screen 17
+  at most 8 defects per 350 g
+grade B pays 22000 per kg
+  moisture 10% to 13%
+  at most 20 defects per 350 g
+grade C pays 18000 per kg
+END
+clean='/defect/d; /sieve 1[45]/d; s/sieve 17 .*/sieve 17 340000/; s/sieve 0 .*/sieve 0 10000/'
+expect "$clean; s/moisture .*/moisture 1400/" 0 "500.000 kg of C at 18000 pays 9000000
+For A:
+  dry to 12.00%, which takes out 11.364 kg of water and costs 84092
+  the sample loses 7.956 g, and the lot 11.364 kg
+  488.636 kg of A at 24000 pays 11727264
+For B:
+  dry to 13.00%, which takes out 5.748 kg of water and costs 67244
+  the sample loses 4.024 g, and the lot 5.748 kg
+  494.252 kg of B at 22000 pays 10873544
+Advice: dry for A, and gain 2643172 pesos after the cost of drying"
+expect "$clean; s/moisture .*/moisture 900/" 0 "Advice: don't dry or sort"

@@ -27,8 +27,9 @@ static coffee_Standard compile(const char *source) {
   return compiled.ok;
 }
 
-static coffee_Sample sample_of(coffee_SieveReadingSlice sieves, coffee_DefectReadingSlice defects) {
-  coffee_SampleOrBadSample made = coffee_Sample_new(1100, sieves, defects);
+static coffee_Sample sample_of(int64_t moisture, coffee_SieveReadingSlice sieves,
+                               coffee_DefectReadingSlice defects) {
+  coffee_SampleOrBadSample made = coffee_Sample_new(moisture, sieves, defects);
   assert(made.kind == coffee_SampleOrBadSample_ok);
   return made.ok;
 }
@@ -38,14 +39,15 @@ static coffee_Sample common_sample(void) {
                                   {.screen = 0, .milligrams = 18450}};
   coffee_DefectReading defects[] = {{.name = bytes("black"), .count = 1, .milligrams = 150},
                                     {.name = bytes("shell"), .count = 4, .milligrams = 400}};
-  return sample_of((coffee_SieveReadingSlice){sieves, 2}, (coffee_DefectReadingSlice){defects, 2});
+  return sample_of(1100, (coffee_SieveReadingSlice){sieves, 2},
+                   (coffee_DefectReadingSlice){defects, 2});
 }
 
-// Appraises a lot for which every grade is in reach, and grades what each plan leaves again.
-static coffee_Appraisal appraise_and_regrade(const coffee_Standard *standard,
-                                             const coffee_Sample *sample, int64_t lot_grams) {
-  coffee_AppraisalOrRefusal appraised = coffee_appraise(standard, sample, lot_grams, 0);
+// Takes an appraisal in which every grade is in reach, and grades what each plan leaves again.
+static coffee_Appraisal regrade(const coffee_Standard *standard,
+                                coffee_AppraisalOrRefusal appraised) {
   assert(appraised.kind == coffee_AppraisalOrRefusal_ok);
+  int64_t lot_grams = appraised.ok.quote.lot_grams;
 
   for (size_t at = 0; at < appraised.ok.upgrades.size; at++) {
     const coffee_Upgrade *upgrade = &appraised.ok.upgrades.data[at];
@@ -64,7 +66,7 @@ static coffee_Appraisal appraise_and_regrade(const coffee_Standard *standard,
 
 static void check_common_lot(const coffee_Standard *standard) {
   coffee_Sample sample = common_sample();
-  coffee_Appraisal appraisal = appraise_and_regrade(standard, &sample, 100000);
+  coffee_Appraisal appraisal = regrade(standard, coffee_appraise(standard, &sample, 100000, 0));
   coffee_drop_Sample(&sample);  // An appraisal doesn't borrow from its sample.
 
   assert(equals(appraisal.quote.grade.value.name, "Common") && appraisal.quote.payment == 1800000);
@@ -148,17 +150,30 @@ static void test_the_largest_input(void) {
 
   for (int rank = 0; rank < grades; rank++) {
     fprintf(out, "grade %d pays %d per kg\n", rank, 1000000000 - rank);
+    fputs("moisture 0% to 11%\n", out);
     fprintf(out, "at least %d%% on screen 64\n", 100 - rank);
     fprintf(out, "at most %d defects per 1 g\n", 100 * rank);
   }
   fclose(out);
 
   coffee_Standard standard = compile(source);
-  coffee_Sample sample = sample_of((coffee_SieveReadingSlice){sieves, screens},
-                                   (coffee_DefectReadingSlice){defects, kinds});
-  coffee_Appraisal appraisal = appraise_and_regrade(&standard, &sample, coffee_max_lot_grams);
+  coffee_SieveReadingSlice all_sieves = {sieves, screens};
+  coffee_DefectReadingSlice all_defects = {defects, kinds};
+  coffee_Sample sample = sample_of(1100, all_sieves, all_defects);
+  coffee_Appraisal appraisal =
+      regrade(&standard, coffee_appraise(&standard, &sample, coffee_max_lot_grams, 0));
   assert(appraisal.quote.full_defects.numerator == 1000000000000);
   assert(appraisal.upgrades.size == grades && appraisal.advice.value.upgrade == grades - 1);
+  coffee_drop_Appraisal(&appraisal);
+  coffee_drop_Sample(&sample);
+
+  // Drying from 55.5% to 11% halves the lot, at the highest charges.
+  sample = sample_of(5550, all_sieves, all_defects);
+  coffee_AppraisalOrRefusal appraised = coffee_appraise_with_dryer(
+      &standard, &sample, coffee_max_lot_grams, INT64_MAX, 1000000000, 1000000000);
+  appraisal = regrade(&standard, appraised);
+  assert(appraisal.upgrades.size == grades && !appraisal.advice.is_some);
+  assert(appraisal.upgrades.data[0].outcome.planned.drying.value.cost == 500001000000000);
 
   coffee_drop_Appraisal(&appraisal);
   coffee_drop_Sample(&sample);

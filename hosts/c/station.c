@@ -6,6 +6,7 @@
 //
 //     lot GRAMS
 //     sorting PESOS                  (0 if it's left out)
+//     drying FEE PRICE               (pesos per lot and per kg of water, if there's a dryer)
 //     moisture HUNDREDTHS_OF_A_PERCENT
 //     sieve SCREEN MILLIGRAMS        (screen 0 is the pan)
 //     defect NAME COUNT MILLIGRAMS
@@ -22,8 +23,8 @@
 #define TEXT(text) (int)(text).size, (text).data
 
 typedef struct {
-  int64_t lot_grams, sorting_cost, moisture;
-  bool has_lot_grams, has_sorting_cost, has_moisture;
+  int64_t lot_grams, sorting_cost, drying_fee, water_price, moisture;
+  bool has_lot_grams, has_sorting_cost, has_dryer, has_moisture;
   coffee_SieveReading sieves[coffee_max_readings];
   coffee_DefectReading defects[coffee_max_readings];
   size_t sieve_count, defect_count;
@@ -60,7 +61,7 @@ static int64_t number(const char *word) {
   return value;
 }
 
-// Returns the number on a line that can only be given once, since a second would replace it.
+// Returns the first number on a line that can only be given once, since a second would replace it.
 static int64_t only_number(char **words, bool *is_given, int at) {
   if (*is_given) errx(1, "line %d repeats '%s'", at, words[0]);
   *is_given = true;
@@ -80,6 +81,9 @@ static bool add_reading(Readings *readings, char *line, int at) {
     readings->lot_grams = only_number(words, &readings->has_lot_grams, at);
   } else if (count == 2 && !strcmp(words[0], "sorting")) {
     readings->sorting_cost = only_number(words, &readings->has_sorting_cost, at);
+  } else if (count == 3 && !strcmp(words[0], "drying")) {
+    readings->drying_fee = only_number(words, &readings->has_dryer, at);
+    readings->water_price = number(words[2]);
   } else if (count == 2 && !strcmp(words[0], "moisture")) {
     readings->moisture = only_number(words, &readings->has_moisture, at);
   } else if (count == 3 && !strcmp(words[0], "sieve")) {
@@ -124,6 +128,20 @@ static coffee_Sample make_sample(const Readings *readings) {
   return made.ok;
 }
 
+static coffee_Appraisal appraise(const coffee_Standard *standard, const coffee_Sample *sample,
+                                 const Readings *readings) {
+  int64_t lot_grams = readings->lot_grams, sorting_cost = readings->sorting_cost;
+  coffee_AppraisalOrRefusal appraised =
+      readings->has_dryer
+          ? coffee_appraise_with_dryer(standard, sample, lot_grams, sorting_cost,
+                                       readings->drying_fee, readings->water_price)
+          : coffee_appraise(standard, sample, lot_grams, sorting_cost);
+  if (appraised.kind == coffee_AppraisalOrRefusal_failed) {
+    refuse(coffee_Refusal_message(&appraised.failed));
+  }
+  return appraised.ok;
+}
+
 static void print_quote(const coffee_Quote *quote) {
   printf("%.3f kg", quote->lot_grams / 1000.0);
   if (quote->grade.is_some) {
@@ -136,6 +154,11 @@ static void print_quote(const coffee_Quote *quote) {
 }
 
 static void print_plan(const coffee_Plan *plan) {
+  if (plan->drying.is_some) {
+    const coffee_Drying *drying = &plan->drying.value;
+    printf("  dry to %.2f%%, which takes out %.3f kg of water and costs %" PRId64 "\n",
+           drying->moisture / 100.0, drying->lot_grams_lost / 1000.0, drying->cost);
+  }
   for (size_t at = 0; at < plan->sieve_out.size; at++) {
     const coffee_SieveReading *out = &plan->sieve_out.data[at];
     if (out->milligrams == 0) continue;
@@ -153,7 +176,26 @@ static void print_plan(const coffee_Plan *plan) {
   print_quote(&plan->quote);
 }
 
-static void print_ticket(const coffee_Appraisal *appraisal, const coffee_Sample *sample) {
+static void print_advice(const coffee_Appraisal *appraisal, bool has_dryer) {
+  if (!appraisal->advice.is_some) {
+    puts(has_dryer ? "Advice: don't dry or sort" : "Advice: don't sort");
+    return;
+  }
+
+  coffee_Advice advice = appraisal->advice.value;
+  const coffee_Upgrade *upgrade = &appraisal->upgrades.data[advice.upgrade];
+  const coffee_Plan *plan = &upgrade->outcome.planned;
+  const char *steps = "sort", *costs = "sorting";
+  if (plan->drying.is_some) {
+    steps = plan->takes_beans_out ? "dry and sort" : "dry";
+    costs = plan->takes_beans_out ? "drying and sorting" : "drying";
+  }
+  printf("Advice: %s for %.*s, and gain %" PRId64 " pesos after the cost of %s\n", steps,
+         TEXT(upgrade->target.name), advice.gain, costs);
+}
+
+static void print_ticket(const coffee_Appraisal *appraisal, const coffee_Sample *sample,
+                         bool has_dryer) {
   coffee_FullDefects defects = appraisal->quote.full_defects;
   printf("Sample: %.3f g with %" PRId64, coffee_Sample_milligrams(sample) / 1000.0,
          defects.numerator / defects.denominator);
@@ -173,14 +215,7 @@ static void print_ticket(const coffee_Appraisal *appraisal, const coffee_Sample 
       case coffee_Outcome_beans_too_small: puts("  no beans are large enough"); break;
     }
   }
-
-  if (appraisal->advice.is_some) {
-    coffee_Advice advice = appraisal->advice.value;
-    printf("Advice: sort for %.*s, and gain %" PRId64 " pesos after the cost of sorting\n",
-           TEXT(appraisal->upgrades.data[advice.upgrade].target.name), advice.gain);
-  } else {
-    puts("Advice: don't sort");
-  }
+  print_advice(appraisal, has_dryer);
 }
 
 int main(int argc, char **argv) {
@@ -191,14 +226,10 @@ int main(int argc, char **argv) {
   coffee_Sample sample = make_sample(&readings);
   for (size_t at = 0; at < readings.defect_count; at++) free((void *)readings.defects[at].name.data);
 
-  coffee_AppraisalOrRefusal appraised =
-      coffee_appraise(&standard, &sample, readings.lot_grams, readings.sorting_cost);
-  if (appraised.kind == coffee_AppraisalOrRefusal_failed) {
-    refuse(coffee_Refusal_message(&appraised.failed));
-  }
-  print_ticket(&appraised.ok, &sample);
+  coffee_Appraisal appraisal = appraise(&standard, &sample, &readings);
+  print_ticket(&appraisal, &sample, readings.has_dryer);
 
-  coffee_drop_Appraisal(&appraised.ok);
+  coffee_drop_Appraisal(&appraisal);
   coffee_drop_Sample(&sample);
   coffee_drop_Standard(&standard);
   if (fflush(stdout) || ferror(stdout)) err(1, "can't print the ticket");
