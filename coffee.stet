@@ -3,8 +3,12 @@
 import ./src/compiler { compile }
 import ./src/dryers { Charge, Dryer }
 import ./src/meaning { are_read_from, rank_at }
-import ./src/plans { Outcome, Plan, is_right_outcome, plan_for }
-import ./src/quotes { Offer, Quote, is_offer_in, is_right_quote, is_right_refusal, offer_at, quote }
+import ./src/plans {
+  Outcome, Plan, a_plan_adds_no_coffee, is_right_outcome, plan_for, what_is_left_is_gradable,
+}
+import ./src/quotes {
+  LotGrams, Offer, Quote, is_offer_in, is_right_quote, is_right_refusal, offer_at, quote,
+}
 import ./src/samples { Sample, whole_weight }
 import ./src/standards {
   DefectLimit, Refusal, Standard, is_gradable, satisfies_defects, satisfies_size,
@@ -217,6 +221,42 @@ pub proof fn coming_back_is_as_promised(
       and again.payment == plan.quote.payment
       and (before.advice?.upgrade != at or again.payment - sorting_cost > before.quote.payment)
   }
+}
+
+// A grower who dries and sorts as any plan says, and comes back to the station, is treated fairly.
+pub proof fn coming_back_dried_is_as_promised(
+  standard: Standard,
+  sample: Sample,
+  lot_grams: LotGrams,
+  sorting_cost: Int,
+  fee: Charge,
+  price: Charge,
+  at: Size,
+  plan: Plan,
+) {
+  require appraise_with_dryer(standard, sample, lot_grams, sorting_cost, fee, price) returns before
+    and before.upgrades.get(at)?.outcome == :planned(plan)
+
+  // **Plans work** and **graded again.**
+  claim quote(standard, plan.remaining, lot_grams - plan.lot_grams_lost) returns again
+    and (again.grade is some(grade) and grade.rank <= at)
+    and again.payment == plan.quote.payment
+
+  // **Only water.** The coffee is no wetter, and there's no more of it once its water is left out.
+  claim plan.remaining.moisture <= sample.moisture
+  claim plan.quote.lot_grams * (10_000 - plan.remaining.moisture)
+    <= lot_grams * (10_000 - sample.moisture)
+
+  // **Honest loss.**
+  claim plan.quote.lot_grams + plan.lot_grams_lost == lot_grams
+  claim whole_weight(plan.remaining) + plan.sample_milligrams_lost == whole_weight(sample)
+
+  dryer = Dryer { fee, water_price: price }
+  a_plan_adds_no_coffee(plan, standard, at, sample, lot_grams, dryer)
+  what_is_left_is_gradable(plan, standard, at, sample, lot_grams, dryer)
+  prove is_right_quote(plan.quote, standard, plan.remaining)
+  prove plan.quote.grade is some(reached) and reached.rank <= at
+  prove plan.quote.lot_grams == lot_grams - plan.lot_grams_lost
 }
 
 // **The pan.** By any standard, a clerk who forgets the pan can't make the buyer pay too much.

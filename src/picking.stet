@@ -14,6 +14,7 @@ pub fn pick(sample: Sample, limits: [DefectLimit], defects: Table) -> Sample {
   claim is_picking_of(result, sample)
   claim every limit in limits { satisfies_defects(result, limit, defects) }
   claim has_none_to_spare(1, result, sample, limits, defects)
+  claim if every limit in limits { satisfies_defects(sample, limit, defects) } { result == sample }
 
   put_back_spare_beans(pick_enough(sample, limits, defects), sample, limits, defects)
 }
@@ -52,12 +53,15 @@ spec fn can_spare(
 fn pick_enough(sample: Sample, limits: [DefectLimit], defects: Table) -> Sample {
   claim is_picking_of(result, sample)
   claim every limit in limits { satisfies_defects(result, limit, defects) }
+  claim if every limit in limits { satisfies_defects(sample, limit, defects) } { result == sample }
 
   // A bean that has to go for a narrow limit helps with the wider ones too.
   narrowest_first = limits.sorted_by(limit => breadth(limit.scope, defects))
 
   var left = sample
   loop {
+    invariant left == sample
+      or any limit in limits { not satisfies_defects(sample, limit, defects) }
     decreases left.piles.sum(pile => pile.count)
 
     broken =
@@ -122,6 +126,7 @@ fn put_back_spare_beans(
   claim is_picking_of(result, sample)
   claim every limit in limits { satisfies_defects(result, limit, defects) }
   claim has_none_to_spare(1, result, sample, limits, defects)
+  claim if old picked == sample { result == sample }
 
   // Handfuls come before single beans, so that a large pile takes few steps.
   var left = picked, handful = max_count

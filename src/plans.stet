@@ -1,4 +1,6 @@
 // Plans the drying and sorting that would lift a lot to one grade.
+part proofs/outcomes
+
 import ./dryers { Dryer, Drying, is_right_drying }
 import ./picking { has_none_to_spare, pick }
 import ./quotes { LotGrams, Quote, is_right_quote, quote_checked_lot }
@@ -6,7 +8,7 @@ import ./samples {
   Sample, Sieve, SieveReading, is_picked_from, is_sieved_from, sound_weight, whole_weight,
 }
 import ./sieving { is_good_sieving, lacks_large_beans, sieve }
-import ./standards { Grade, Standard, satisfies, satisfies_moisture }
+import ./standards { Grade, Standard, is_gradable, satisfies, satisfies_moisture }
 
 // The beans that go from one pile, and what they weigh together.
 pub data PickedBeans { name: Text, count: Int, milligrams: Int }
@@ -76,6 +78,14 @@ fn plan_sorting(
   // Sieving comes first. It lowers the defects that are allowed, while picking changes no sizes.
   sieved = sieve(sample, grade.size_limits) else return :beans_too_small
   remaining = pick(sieved, grade.defect_limits, standard.defects)
+  prove is_sparing(remaining, sample, grade, standard)
+  prove if satisfies(sample, grade, standard.defects) { remaining == sample } by {
+    every_bean_has_weight(sieved, sample)
+    prove is_good_sieving(sample.sieves, sample.sieves, grade.size_limits)
+    prove whole_weight(sieved) == whole_weight(sample)
+    prove remaining == sieved
+  }
+
   :planned(describe(remaining, standard, sample, lot_grams, drying))
 }
 
@@ -102,6 +112,7 @@ fn describe(
     milligrams: sample.piles[at].milligrams - remaining.piles[at].milligrams,
   })
 
+  proof every_bean_has_weight(remaining, sample)
   sorted_out = sample.milligrams() - remaining.milligrams()
   grams_left = Int(i128(lot_grams) * remaining.milligrams() / sample.milligrams())
   Plan {
@@ -204,7 +215,7 @@ spec fn accounts_for_everything(plan: Plan, sample: Sample, lot_grams: Int) -> B
   is_sorted_from(left, sample)
     and lists_sieved_beans(plan.sieve_out, left, sample)
     and lists_picked_beans(plan.pick_out, left, sample)
-    and plan.takes_beans_out == (whole_weight(left) < whole_weight(sample))
+    and plan.takes_beans_out == (left != sample)
     and plan.sample_milligrams_lost + whole_weight(left)
       == whole_weight(sample) + (plan.drying?.sample_milligrams_lost else 0)
     and plan.lot_grams_lost + plan.quote.lot_grams
