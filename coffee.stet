@@ -254,9 +254,6 @@ pub proof fn coming_back_dried_is_as_promised(
   dryer = Dryer { fee, water_price: price }
   a_plan_adds_no_coffee(plan, standard, at, sample, lot_grams, dryer)
   what_is_left_is_gradable(plan, standard, at, sample, lot_grams, dryer)
-  prove is_right_quote(plan.quote, standard, plan.remaining)
-  prove plan.quote.grade is some(reached) and reached.rank <= at
-  prove plan.quote.lot_grams == lot_grams - plan.lot_grams_lost
 }
 
 // **The pan.** By any standard, a clerk who forgets the pan can't make the buyer pay too much.

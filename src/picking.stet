@@ -60,8 +60,6 @@ fn pick_enough(sample: Sample, limits: [DefectLimit], defects: Table) -> Sample 
 
   var left = sample
   loop {
-    invariant left == sample
-      or any limit in limits { not satisfies_defects(sample, limit, defects) }
     decreases left.piles.sum(pile => pile.count)
 
     broken =

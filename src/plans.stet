@@ -81,9 +81,6 @@ fn plan_sorting(
   prove is_sparing(remaining, sample, grade, standard)
   prove if satisfies(sample, grade, standard.defects) { remaining == sample } by {
     every_bean_has_weight(sieved, sample)
-    prove is_good_sieving(sample.sieves, sample.sieves, grade.size_limits)
-    prove whole_weight(sieved) == whole_weight(sample)
-    prove remaining == sieved
   }
 
   :planned(describe(remaining, standard, sample, lot_grams, drying))

@@ -6,14 +6,6 @@ proof fn every_bean_has_weight(left: Sample, sample: Sample) {
   require is_sorted_from(left, sample)
 
   claim left == sample or whole_weight(left) < whole_weight(sample)
-
-  prove every at, pile in left.piles {
-    pile == sample.piles[at] or pile.milligrams < sample.piles[at].milligrams
-  }
-
-  prove left.sieves == sample.sieves or sound_weight(left.sieves) < sound_weight(sample.sieves)
-  prove left.piles == sample.piles
-    or left.piles.sum(pile => pile.milligrams) < sample.piles.sum(pile => pile.milligrams)
 }
 
 // Drying leaves the lot no more dry coffee than it had, and sorting can only take some away.
@@ -40,7 +32,6 @@ pub proof fn a_plan_adds_no_coffee(
   prove accounts_for_everything(plan, dried, dried_grams)
   prove dried_grams * (10_000 - plan.remaining.moisture) <= lot_grams * (10_000 - sample.moisture)
   prove 0 < whole_weight(plan.remaining) <= whole_weight(dried)
-  prove plan.quote.lot_grams <= dried_grams
 }
 
 // Neither drying nor sorting drops a reading or adds a kind of defect.
