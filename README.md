@@ -2,7 +2,8 @@
 
 A library for a coffee buying station's C program. It compiles a buyer's standard, grades a sample
 by it, and prices the lot. For each better grade, it plans which beans to sort out and says how much
-weight that loses. It then advises the plan that pays most, if any pays at all.
+weight that loses. If the station has a dryer, it also plans the drying of a wet lot. It then advises
+the plan that gains most after its costs, if any gains at all.
 
 ## Try it
 
@@ -20,6 +21,32 @@ That prints [a grower's ticket](hosts/c/ticket.txt), which ends:
       the sample loses 5.662 g, and the lot 8.089 kg
       491.911 kg of Excelso at 22500 pays 11067997
     Advice: sort for Excelso, and gain 917997 pesos after the cost of sorting
+
+## A wet lot
+
+At 12.6% moisture, the same lot is too wet for both better grades. The reading `drying 50000 3000`
+says that the station has a dryer, with a fee of 50,000 pesos a lot and a price of 3,000 per kg of
+water.
+
+    dist/station hosts/c/mirador.standard < hosts/c/wet_lot.txt
+
+[Its ticket](hosts/c/wet_ticket.txt) ends:
+
+    For Excelso:
+      dry to 12.00%, which takes out 3.410 kg of water and costs 60230
+      sieve out 3.894 g from the pan
+      pick out 6 black
+      pick out 2 sour
+      pick out 1 stone
+      the sample loses 8.012 g, and the lot 11.441 kg
+      488.559 kg of Excelso at 22500 pays 10992577
+    Advice: dry and sort for Excelso, and gain 782347 pesos after the cost of drying and sorting
+
+A plan dries only if the coffee is too wet for its grade, and only to the wettest that the grade
+allows. It then sorts the dried coffee, so what's to be sieved out is in dried weights. The losses
+include the water. A plan that takes no beans out doesn't bear the cost of sorting.
+
+Drying is taken to leave each bean on its screen. Real beans shrink a little as they dry.
 
 ## Writing a standard
 
@@ -69,9 +96,13 @@ is in whole pesos.
 | `coffee_Sample_new(moisture, sieves, defects)` | A `Sample`, or the reading that's wrong |
 | `coffee_quote(&standard, &sample, lot_grams)` | The grade, price, payment and exact number of full defects |
 | `coffee_appraise(&standard, &sample, lot_grams, sorting_cost)` | That quote, a plan for each better grade or the reason that there's none, and the advice |
+| `coffee_appraise_with_dryer(&standard, &sample, lot_grams, sorting_cost, drying_fee, water_price)` | The same, with plans that dry the coffee first if it's too wet |
 
 Each result has a `kind`, and then either `ok` or `failed`, which you free with its `coffee_drop_`
 function if it has one. A plan holds the sample that it leaves, which you can pass to `coffee_quote`.
+Its `drying`, if it has one, gives the new moisture, the water that the sample and the lot each lose,
+and the cost. Its `takes_beans_out` is false if drying is enough.
+
 Threads can share a standard. dist/c/coffee.h documents the types, and
 [hosts/c/station.c](hosts/c/station.c) is a caller to start from.
 
@@ -91,8 +122,9 @@ These hold for every standard and every sample:
   puts a kind in such a group.
 - Readings are accepted exactly when they meet the rules in NOTES.md, and the sample is then just
   what was read. A refusal names a fault that they really have.
-- A lot is refused only for a weight or a sorting cost that's out of range, a defect that the standard
-  doesn't have, or no reading for a screen or a pan that it needs. The refusal names one that applies.
+- A lot is refused only for a weight, a sorting cost or a charge for drying that's out of range, a
+  defect that the standard doesn't have, or no reading for a screen or a pan that it needs. The
+  refusal names one that applies. With a dryer, the sorting cost comes first and the charges next.
 - If the standard limits size, no lot is graded without a reading for the pan. By any standard,
   leaving that reading out never raises what the lot is paid as it stands.
 - A lot gets the best grade whose every limit it meets, and is paid that grade's price. Defects are
@@ -102,16 +134,22 @@ These hold for every standard and every sample:
   terms.
 - The sample that a plan leaves can always be graded again, even if the plan empties the pan. It gets
   the plan's grade or a better one, and the payment that was promised.
-- What a plan takes out and what it leaves add up to the sample. The lot loses the same share of its
-  weight, rounded up to a gram.
-- A better grade has no plan only if no sorting that leaves some sound beans could reach it. The
-  reason that's given is true: the coffee is drier or wetter than the grade allows, or else a screen
-  that has to hold some beans holds none.
-- No other sieving meets the size limits and loses less. No single bean that a plan picks out could
-  be put back.
-- Sorting is advised exactly when one of the plans raises the payment by more than sorting costs,
-  and the advised plan pays at least as much as the others. Of two that pay the same, it's the one
-  for the better grade.
+- A plan dries exactly when there's a dryer and the coffee is too wet for its grade, and then to the
+  wettest that the grade allows. The dried weights and the cost of drying are as NOTES.md says.
+- No plan wets the coffee, or promises more dry coffee than the lot had.
+- The water and the beans that a plan takes out, and what it leaves, add up to the sample. The lot's
+  loss and what's paid for add up to the lot. Sorting takes the same share of the lot as of the
+  sample, both after any drying, rounded up to a gram.
+- A plan takes beans out exactly when the sample, after any drying, doesn't meet its grade.
+- A better grade has no plan only if the coffee is too wet for it and can't be dried, or if, after
+  any drying, no sorting that leaves some sound beans could reach it. The reason that's given is
+  true: the coffee is drier or wetter than the grade allows, or else, after any drying, a screen that
+  has to hold some beans holds none.
+- No other sieving of the sample, after any drying, meets the size limits and loses less. No single
+  bean that a plan picks out could be put back.
+- A plan is advised exactly when one of the plans raises the payment by more than its own costs, and
+  the advised plan gains at least as much as the others. Of two with the same gain, it's the one for
+  the better grade. Only the appraisal's own plans are compared, so sorting before drying isn't.
 - Nothing overflows or panics, and compiling and appraising always end.
 
 The proofs stop at these points:
@@ -129,7 +167,8 @@ The proofs stop at these points:
   The claims take them from the code's types.
 - Which names of groups look alike. The claims share that comparison with the code.
 - The words of each message, and so which mistake a refused line is said to have.
-- Which reason is given for a lot that has several, and so that a missing pan comes last.
+- The order of the other reasons to refuse a lot, and so that a missing pan comes last.
+- That a dryer leaves a plan exactly as it was if the coffee isn't too wet for its grade.
 - The C programs.
 - How close the picking is to the lightest of all. It isn't always the lightest, and no bound is
   proved, so a gain can be missed or understated. These are measured against an exact search:
@@ -143,4 +182,4 @@ The proofs stop at these points:
   a stone as five defects, whose plan loses 1.964 g more than the lightest, or 0.56% of the lot.
 
 Plans take each defective bean to weigh the average of its kind, and the lot to be like its sample.
-They have no safety margin, so weigh and grade the sorted lot before you pay for it.
+They have no safety margin, so weigh and grade the dried or sorted lot before you pay for it.
