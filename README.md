@@ -149,7 +149,7 @@ These hold for every standard and every sample:
   bean that a plan picks out could be put back.
 - A plan is advised exactly when one of the plans raises the payment by more than its own costs, and
   the advised plan gains at least as much as the others. Of two with the same gain, it's the one for
-  the better grade. Only the appraisal's own plans are compared, so sorting before drying isn't.
+  the better grade. Only the listed plans are compared, and none of them sorts before it dries.
 - Nothing overflows or panics, and compiling and appraising always end.
 
 The proofs stop at these points:
