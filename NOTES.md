@@ -1,5 +1,14 @@
 # Notes
 
+## Open questions
+- **What if rounding up would take more than a screen holds?** A pan of 8.938 g that has to be emptied
+  can't give 9.0 g (rule 4), so the plan takes just what's there. With one decimal place, the station
+  would ask for too much, or leave beans behind (rule 3). So in that case alone it prints "sieve out
+  all 8.938 g from the pan", which needs no scale. Is that the wording that's wanted?
+- **Are beans "already large enough" before drying, or after?** After, here. Dried weights are rounded
+  down, so a wet sample that's right at a size limit can miss it by a milligram once it's dried. Its
+  plan then sieves out 0.1 g, since it wouldn't reach its grade otherwise (rule 3).
+
 ## Rules that must always hold
 1. **Every limit.** My lot gets a grade only if it meets every limit of that grade, and it gets the
    best such grade.
@@ -22,6 +31,10 @@
     empties the pan.
 12. **Every group.** Every group in an accepted standard is named by one of its limits.
 13. **Only water.** Drying takes out only water. I'm never promised more dry coffee than I brought.
+14. **Close rounding.** Rounding takes less than a tenth of a gram more from any screen, or from the
+    pan, than the least sieving would.
+15. **No needless sieving.** If my beans are already large enough for a grade, after any drying, I'm
+    not told to sieve any out.
 
 ## Other rules
 - Only the sound beans are sieved, so a size limit is a share of their weight.
@@ -29,8 +42,12 @@
   it's the same for every plan that takes beans out. A plan that only dries doesn't bear it.
 - A lot with no grade is worth nothing. A buyer who takes any coffee can end the standard with a
   grade that has no limits.
-- A plan's sieving loses the least that it can, but its picking need not be the lightest of all.
-- A plan has no safety margin.
+- A plan starts from the least sieving, which takes the smallest beans first. What that takes from
+  each screen and from the pan, in dried weights if the plan dries, is rounded up to a tenth of a gram,
+  but never to more than is there.
+- A plan's picking is for the sample that the rounded sieving leaves, so rounding can cost a defective
+  bean too. The picking need not be the lightest of all.
+- A plan has no safety margin, beyond any that rounding happens to give.
 - A payment is rounded down to a peso, and what's left of a picked pile down to a milligram.
 - A plan that happens to reach a better grade than its target is paid for the better grade.
 - Of two plans with the same gain, the one for the better grade is advised.
