@@ -87,8 +87,8 @@ test "a sample can be graded again after a plan empties its pan" {
   :planned(plan) = appraisal.upgrades[0].outcome else panic("there should be a plan")
   expect plan.sieve_out.any(out => out.screen == 0 and out.milligrams == 9_000)
 
-  again = quote(standard, plan.remaining, 279_675)
-  expect again == plan.quote and again.grade?.name == "Supremo" and again.payment == 6_712_200
+  again = quote(standard, plan.remaining, 279_562)
+  expect again == plan.quote and again.grade?.name == "Supremo" and again.payment == 6_709_488
 }
 
 test "any other reason to refuse a lot comes before a forgotten pan" {

@@ -17,6 +17,7 @@ pub data PickedBeans { name: Text, count: Int, milligrams: Int }
 // that comes first, and the beans that go are given in dried weights.
 pub data Plan {
   // The sound beans to take off each of the sample's screens, largest screen first. Some may be 0.
+  // Each is a whole number of tenths of a gram, or else all that the screen holds.
   sieve_out: List<SieveReading>,
   // The beans to take from each of the sample's piles, in the order that they were read. Some may
   // be 0.
@@ -189,12 +190,12 @@ spec fn is_right_reason(outcome: Outcome, sample: Sample, grade: Grade) -> Bool 
   }
 }
 
-// No other sieving keeps more, and no single picked bean could be put back.
+// No other sieving keeps as much as 0.1 g more, and no single picked bean could be put back.
 spec fn is_sparing(left: Sample, sample: Sample, grade: Grade, standard: Standard) -> Bool {
   has_none_to_spare(1, left, sample, grade.defect_limits, standard.defects)
     and every other: [Sieve] {
       if is_good_sieving(other, sample.sieves, grade.size_limits) {
-        sound_weight(other) <= sound_weight(left.sieves)
+        sound_weight(other) < sound_weight(left.sieves) + 100
       }
     }
 }

@@ -2,6 +2,9 @@
 import ./samples { Sample, Sieve, held_weight, is_sieved_from, sound_weight, whole_share }
 import ./standards { SizeLimit, satisfies_size }
 
+// The scale at a sorting bench reads to this many milligrams.
+const tenth_of_a_gram = 100
+
 // Sieving could leave `kept`, which still has some beans and meets every limit.
 pub spec fn is_good_sieving(kept: [Sieve], sieves: [Sieve], limits: [SizeLimit]) -> Bool {
   is_sieved_from(kept, sieves)
@@ -24,15 +27,32 @@ pub fn sieve(sample: Sample, limits: [SizeLimit]) -> Sample? {
       and left.piles == sample.piles
   }
 
-  // **No missed grade.** If any sieving would do, this finds one that keeps at least as much.
+  // **No missed grade.** If any sieving would do, this finds one that's within 0.1 g of it.
   claim every other: [Sieve] {
     if is_good_sieving(other, sample.sieves, limits) {
-      result is some(left) and sound_weight(other) <= sound_weight(left.sieves)
+      result is some(left) and sound_weight(other) < sound_weight(left.sieves) + 100
     }
   }
 
   most = most_that_can_stay(sample, limits)
-  if most == 0 { none } else { sample.keeping_largest(most) }
+  if most == 0 { none } else { sample.keeping_largest(weight_after_rounding(sample, most)) }
+}
+
+// Returns the weight of sound beans that stays, if what goes from each screen is rounded up. The
+// smallest beans go first, so only one screen can lose a part of what it holds.
+fn weight_after_rounding(sample: Sample, most: Int) -> Int {
+  require 0 < most <= sample.sound_milligrams()
+
+  var held = 0
+  for reading in sample.sieves {
+    held += reading.milligrams
+    if held > most {
+      // **Honest loss.** A screen can't give more than it holds.
+      return held - min((held - most).round_up(tenth_of_a_gram), reading.milligrams)
+    }
+  }
+
+  held
 }
 
 // If the beans that a screen holds have to be 80% of what stays, at most 1/0.8 of their weight can.

@@ -35,8 +35,8 @@ expect() {
   esac
 }
 
-expect 's/sorting .*/sorting 1067996/' 0 "sort for Excelso, and gain 1 pesos"
-expect 's/sorting .*/sorting 1067997/' 0 "Advice: don't sort"
+expect 's/sorting .*/sorting 1065499/' 0 "sort for Excelso, and gain 1 pesos"
+expect 's/sorting .*/sorting 1065500/' 0 "Advice: don't sort"
 expect 's/moisture .*/moisture 1201/' 0 "the coffee is too wet"
 expect 's/moisture .*/moisture 899/' 0 "500.000 kg with no grade"
 expect 's/moisture .*/moisture 999/' 0 "the coffee is too dry"
@@ -51,10 +51,12 @@ expect 's/black/blak/' 1 "the standard has no defect named 'blak'"
 expect 's/black/da\xf1ado/' 1 "defect reading 1 has a name that isn't UTF-8"
 expect 's/1120/11.2/' 1 "can't read '11.2' as a whole number"
 
-# The grower follows the ticket's plan for Excelso, and the clerk enters what's left. It has no margin.
-picked='/black/d; /stone/d; s/sour .*/sour 3 450/; s/lot .*/lot 491911/'
-expect "$picked; s/sieve 0 .*/sieve 0 5078/" 0 "stands: 491.911 kg of Excelso at 22500 pays 11067997"
-expect "$picked; s/sieve 0 .*/sieve 0 5079/" 0 "stands: 491.911 kg of Corriente"
+# The grower follows the ticket's plan for Excelso, and the clerk enters what's left. Its only margin
+# is the 78 mg that rounding took.
+picked='/black/d; /stone/d; s/sour .*/sour 3 450/; s/lot .*/lot 491800/'
+expect "$picked; s/sieve 0 .*/sieve 0 5000/" 0 "stands: 491.800 kg of Excelso at 22500 pays 11065500"
+expect "$picked; s/sieve 0 .*/sieve 0 5078/" 0 "stands: 491.800 kg of Excelso at 22500 pays 11065500"
+expect "$picked; s/sieve 0 .*/sieve 0 5079/" 0 "stands: 491.800 kg of Corriente"
 
 # No reading is lost to a later one, or behind a zero byte.
 expect 's/moisture .*/moisture 1400\nmoisture 1120/' 1 "line 4 repeats 'moisture'"

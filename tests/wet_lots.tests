@@ -7,7 +7,7 @@ import /src/plans { Plan }
 import /src/quotes { quote }
 import /src/samples { Sample }
 
-const mirador: [u8] = embed "../hosts/c/mirador.standard"
+pub const mirador: [u8] = embed "../hosts/c/mirador.standard"
 
 const a_b_c = """
   defect black counts 1
@@ -21,7 +21,7 @@ const a_b_c = """
   grade C pays 18000 per kg
   """
 
-fn example_lot(moisture: Int) -> Sample {
+pub fn example_lot(moisture: Int) -> Sample {
   defects = [
     ("black", 6, 840),
     ("sour", 5, 750),
@@ -46,7 +46,7 @@ fn with_dryer(
   appraise_with_dryer(compile(source), sample, 500_000, sorting_cost, fee, price)
 }
 
-fn plan_at(appraisal: Appraisal, rank: Size) -> Plan {
+pub fn plan_at(appraisal: Appraisal, rank: Size) -> Plan {
   :planned(plan) = appraisal.upgrades[rank].outcome else panic("there should be a plan")
   plan
 }
@@ -54,17 +54,17 @@ fn plan_at(appraisal: Appraisal, rank: Size) -> Plan {
 test "the example lot at 12.6% is dried and sorted for Excelso" {
   appraisal = with_dryer(example_lot(1260), mirador)
   expect appraisal.quote.grade?.name == "Corriente" and appraisal.quote.payment == 10_000_000
-  expect appraisal.advice == Advice { upgrade: 1, gain: 782_347 }
+  expect appraisal.advice == Advice { upgrade: 1, gain: 782_167 }
 
   plan = plan_at(appraisal, 1)
   expect plan.drying is some(Drying { moisture: 1200, lot_grams_lost: 3_410, cost: 60_230, .. })
-  expect plan.sieve_out.map(out => out.milligrams) == [0, 0, 0, 3_894]
+  expect plan.sieve_out.map(out => out.milligrams) == [0, 0, 0, 3_900]
   expect plan.pick_out.map(out => out.count) == [6, 2, 1, 0, 0, 0]
-  expect plan.sample_milligrams_lost == 8_012 and plan.lot_grams_lost == 11_441
+  expect plan.sample_milligrams_lost == 8_018 and plan.lot_grams_lost == 11_449
 
-  again = quote(compile(mirador), plan.remaining, 488_559)
+  again = quote(compile(mirador), plan.remaining, 488_551)
   expect plan.remaining.moisture == 1200 and again == plan.quote
-  expect again.grade?.name == "Excelso" and again.payment == 10_992_577
+  expect again.grade?.name == "Excelso" and again.payment == 10_992_397
 }
 
 test "without a dryer, a wet lot has no plans" {

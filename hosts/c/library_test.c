@@ -73,9 +73,9 @@ static void check_common_lot(const coffee_Standard *standard) {
   assert(appraisal.quote.full_defects.numerator == 7);
   assert(appraisal.quote.full_defects.denominator == 3);
 
-  // 9.45 g of small beans and the black one go, which leaves 90.4 kg at 22,000.
-  assert(appraisal.upgrades.data[0].outcome.planned.lot_grams_lost == 9600);
-  assert(appraisal.advice.is_some && appraisal.advice.value.gain == 188800);
+  // 9.5 g of small beans and the black one go, which leaves 90.35 kg at 22,000.
+  assert(appraisal.upgrades.data[0].outcome.planned.lot_grams_lost == 9650);
+  assert(appraisal.advice.is_some && appraisal.advice.value.gain == 187700);
   coffee_drop_Appraisal(&appraisal);
 }
 
