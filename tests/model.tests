@@ -177,6 +177,41 @@ fn Buyer.dry(self, beans: Beans, lot_grams: Int, rank: Int) -> (Beans, Int) {
   (beans, lot_grams)
 }
 
+fn Buyer.is_large_enough(self, beans: Beans, rank: Int) -> Bool {
+  @grades[rank].limits.all(limit => limit is :moisture(_, _) | :defects(_) or @allows(beans, limit))
+}
+
+// Goes up from the pan until the beans will do, and searches for the most that each screen can
+// keep.
+fn Buyer.sieve_least(self, beans: Beans, rank: Int) -> Beans {
+  var left = copy beans
+  for at in List.filled_by(beans.sieves.size, i => i).sorted_by(i => beans.sieves[i].0) {
+    if @is_large_enough(left, rank) { break }
+
+    var kept = 0, too_much = beans.sieves[at].1 + 1
+    while kept + 1 < too_much {
+      tried = (kept + too_much) / 2
+      left.sieves[at].1 = tried
+      if @is_large_enough(left, rank) { kept = tried } else { too_much = tried }
+    }
+
+    left.sieves[at].1 = kept
+  }
+
+  left
+}
+
+// Takes 0.1 g at a time off each screen, until it's down to what the least sieving leaves.
+fn Buyer.sieve_in_tenths(self, beans: Beans, rank: Int) -> Beans {
+  var left = copy beans
+  for at, least in @sieve_least(beans, rank).sieves {
+    edit milligrams = left.sieves[at].1
+    while milligrams > least.1 { milligrams -= min(100, milligrams) }
+  }
+
+  left
+}
+
 fn Buyer.sample(self, beans: Beans) -> Sample {
   piles = List.filled_by(beans.piles.size, at => {
     (@flaws[at].name[..], beans.piles[at].0, beans.piles[at].1)
@@ -247,6 +282,8 @@ pub fn compare(
       edit sieve = sieved.sieves.first_where(sieve => sieve.0 == out.screen) else panic("no sieve")
       sieve.1 -= out.milligrams
     }
+
+    expect sieved == buyer.sieve_in_tenths(dried, rank)
 
     var picked = copy sieved
     for at, out in plan.pick_out {
