@@ -133,3 +133,25 @@ For B:
   494.252 kg of B at 22000 pays 10873544
 Advice: dry for A, and gain 2643172 pesos after the cost of drying"
 expect "$clean; s/moisture .*/moisture 900/" 0 "Advice: don't dry or sort"
+
+# What's sieved out is given in tenths of a gram, unless a screen is emptied of some other weight.
+standard=dist/a_b.standard
+cat > "$standard" <<END
+grade A pays 24000 per kg
+  moisture 10% to 12%
+  at least 90% on screen 17
+grade B pays 20000 per kg
+END
+weighing() {
+  echo "$clean; s/sieve 17 .*/sieve 17 $1/; s/sieve 0 .*/sieve 0 $2/; s/moisture .*/moisture $3/"
+}
+expect "$(weighing 306000 44000 1100); /drying/d" 0 "sieve out 10.0 g from the pan"
+expect "$(weighing 306000 44001 1100); /drying/d" 0 "sieve out 10.1 g from the pan"
+expect "$(weighing 315000 35001 1100); /drying/d" 0 "sieve out 0.1 g from the pan"
+expect "$(weighing 90 40 1100); /drying/d" 0 "sieve out all 0.040 g from the pan"
+expect "$(weighing 300000 50000 1400)" 0 "For A:
+  dry to 12.00%, which takes out 11.364 kg of water and costs 84092
+  sieve out 16.3 g from the pan
+  the sample loses 24.256 g, and the lot 34.650 kg
+  465.350 kg of A at 24000 pays 11168400
+Advice: dry and sort for A, and gain 934308 pesos after the cost of drying and sorting"

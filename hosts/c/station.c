@@ -162,7 +162,11 @@ static void print_plan(const coffee_Plan *plan) {
   for (size_t at = 0; at < plan->sieve_out.size; at++) {
     const coffee_SieveReading *out = &plan->sieve_out.data[at];
     if (out->milligrams == 0) continue;
-    printf("  sieve out %.3f g from ", out->milligrams / 1000.0);
+
+    // An amount that isn't in tenths of a gram is all that its screen holds. With one decimal
+    // place, it would ask for more than is there, or leave beans that have to go.
+    if (out->milligrams % 100 == 0) printf("  sieve out %.1f g from ", out->milligrams / 1000.0);
+    else printf("  sieve out all %.3f g from ", out->milligrams / 1000.0);
     if (out->screen == 0) puts("the pan");
     else printf("screen %" PRId64 "\n", out->screen);
   }

@@ -1,9 +1,9 @@
 Sample: 350.000 g with 23 1/3 full defects
 As it stands: 500.000 kg of Corriente at 20000 pays 10000000
 For Supremo:
-  sieve out 111.500 g from screen 15
-  sieve out 30.500 g from screen 14
-  sieve out 9.000 g from the pan
+  sieve out 111.5 g from screen 15
+  sieve out 30.5 g from screen 14
+  sieve out 9.0 g from the pan
   pick out 6 black
   pick out 5 sour
   pick out 1 stone
@@ -12,7 +12,7 @@ For Supremo:
   the sample loses 155.103 g, and the lot 221.576 kg
   278.424 kg of Supremo at 24000 pays 6682176
 For Excelso:
-  sieve out 4.000 g from the pan
+  sieve out 4.0 g from the pan
   pick out 6 black
   pick out 2 sour
   pick out 1 stone

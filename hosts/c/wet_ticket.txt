@@ -2,9 +2,9 @@ Sample: 350.000 g with 23 1/3 full defects
 As it stands: 500.000 kg of Corriente at 20000 pays 10000000
 For Supremo:
   dry to 12.00%, which takes out 3.410 kg of water and costs 60230
-  sieve out 110.700 g from screen 15
-  sieve out 30.292 g from screen 14
-  sieve out 8.938 g from the pan
+  sieve out 110.7 g from screen 15
+  sieve out all 30.292 g from screen 14
+  sieve out all 8.938 g from the pan
   pick out 6 black
   pick out 5 sour
   pick out 1 stone
@@ -14,7 +14,7 @@ For Supremo:
   276.584 kg of Supremo at 24000 pays 6638016
 For Excelso:
   dry to 12.00%, which takes out 3.410 kg of water and costs 60230
-  sieve out 3.900 g from the pan
+  sieve out 3.9 g from the pan
   pick out 6 black
   pick out 2 sour
   pick out 1 stone
