@@ -7,8 +7,8 @@ import ./quotes { LotGrams, Quote, is_right_quote, quote_checked_lot }
 import ./samples {
   Sample, Sieve, SieveReading, is_picked_from, is_sieved_from, sound_weight, whole_weight,
 }
-import ./sieving { is_good_sieving, lacks_large_beans, sieve }
-import ./standards { Grade, Standard, is_gradable, satisfies, satisfies_moisture }
+import ./sieving { is_good_sieving, is_rounded_sieving, lacks_large_beans, sieve }
+import ./standards { Grade, Standard, is_gradable, satisfies, satisfies_moisture, satisfies_size }
 
 // The beans that go from one pile, and what they weigh together.
 pub data PickedBeans { name: Text, count: Int, milligrams: Int }
@@ -190,9 +190,13 @@ spec fn is_right_reason(outcome: Outcome, sample: Sample, grade: Grade) -> Bool 
   }
 }
 
-// No other sieving keeps as much as 0.1 g more, and no single picked bean could be put back.
+// **Close rounding** and **no needless sieving.** No other sieving keeps as much as 0.1 g more in
+// all, and no single picked bean could be put back.
 spec fn is_sparing(left: Sample, sample: Sample, grade: Grade, standard: Standard) -> Bool {
   has_none_to_spare(1, left, sample, grade.defect_limits, standard.defects)
+    and is_rounded_sieving(left.sieves, sample.sieves, grade.size_limits)
+    and (left.sieves == sample.sieves
+      or any limit in grade.size_limits { not satisfies_size(sample.sieves, limit) })
     and every other: [Sieve] {
       if is_good_sieving(other, sample.sieves, grade.size_limits) {
         sound_weight(other) < sound_weight(left.sieves) + 100

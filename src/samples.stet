@@ -253,6 +253,12 @@ pub spec fn is_sieved_from(kept: [Sieve], sieves: [Sieve]) -> Bool {
   }
 }
 
+// What goes from one screen, if the smallest beans go first until only `staying` is left.
+pub spec fn weight_taken(sieves: [Sieve], at: Int, staying: Int) -> Int {
+  holds = sieves[at].milligrams
+  min(max(sound_weight(sieves[..at]) + holds - staying, 0), holds)
+}
+
 // Returns the sample with only this weight of its sound beans, after the smallest are taken out.
 pub fn Sample.keeping_largest(self, milligrams: Int) -> Sample {
   require 0 < milligrams <= @sound_milligrams()
@@ -260,6 +266,10 @@ pub fn Sample.keeping_largest(self, milligrams: Int) -> Sample {
   claim result.moisture == @moisture and result.piles == @piles
   claim is_sieved_from(result.sieves, @sieves)
   claim sound_weight(result.sieves) == milligrams
+  claim every at, sieve in @sieves {
+    result.sieves[at].milligrams == sieve.milligrams - weight_taken(@sieves, at, milligrams)
+  }
+
   claim every screen: Int {
     held_weight(result.sieves, screen) == min(held_weight(@sieves, screen), milligrams)
   }
@@ -268,6 +278,11 @@ pub fn Sample.keeping_largest(self, milligrams: Int) -> Sample {
   for at, sieve in @sieves {
     invariant is_sieved_from(kept, @sieves[..at])
     invariant room == milligrams - sound_weight(kept)
+    invariant room == max(milligrams - sound_weight(@sieves[..at]), 0)
+    invariant every done in 0..at {
+      kept[done].milligrams == @sieves[done].milligrams - weight_taken(@sieves, done, milligrams)
+    }
+
     invariant every screen: Int {
       held_weight(kept, screen) == min(held_weight(@sieves[..at], screen), milligrams)
     }

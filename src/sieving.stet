@@ -1,5 +1,7 @@
 // Works out how much of the smallest beans to sieve out, to meet a grade's size limits.
-import ./samples { Sample, Sieve, held_weight, is_sieved_from, sound_weight, whole_share }
+import ./samples {
+  Sample, Sieve, held_weight, is_sieved_from, sound_weight, weight_taken, whole_share,
+}
 import ./standards { SizeLimit, satisfies_size }
 
 // The scale at a sorting bench reads to this many milligrams.
@@ -12,6 +14,39 @@ pub spec fn is_good_sieving(kept: [Sieve], sieves: [Sieve], limits: [SizeLimit])
     and every limit in limits { satisfies_size(kept, limit) }
 }
 
+// No good sieving keeps more than `least`, and it takes from a screen only if those below are
+// empty.
+spec fn is_least_sieving(least: [Sieve], sieves: [Sieve], limits: [SizeLimit]) -> Bool {
+  is_good_sieving(least, sieves, limits)
+    and (every other: [Sieve] {
+      if is_good_sieving(other, sieves, limits) { sound_weight(other) <= sound_weight(least) }
+    })
+    and every below in 0..sieves.size {
+      every above in 0..below {
+        least[below].milligrams == 0 or least[above].milligrams == sieves[above].milligrams
+      }
+    }
+}
+
+// Each screen loses what the least sieving takes from it, rounded up.
+pub spec fn is_rounded_sieving(kept: [Sieve], sieves: [Sieve], limits: [SizeLimit]) -> Bool {
+  is_sieved_from(kept, sieves) and any least: [Sieve] {
+    is_least_sieving(least, sieves, limits) and is_rounded_from(kept, least, sieves)
+  }
+}
+
+spec fn is_rounded_from(kept: [Sieve], least: [Sieve], sieves: [Sieve]) -> Bool {
+  every at in 0..sieves.size {
+    holds = sieves[at].milligrams
+    (taken, needed) = (holds - kept[at].milligrams, holds - least[at].milligrams)
+
+    // **Close rounding.**
+    taken == rounded_amount(needed, holds) and needed <= taken < needed + 100
+  }
+}
+
+spec fn rounded_amount(needed: Int, holds: Int) -> Int { min((needed + 99) / 100 * 100, holds) }
+
 pub spec fn lacks_large_beans(sieves: [Sieve], limits: [SizeLimit]) -> Bool {
   any limit in limits {
     limit.least_held > 0 and held_weight(sieves, limit.screen) == 0
@@ -23,6 +58,7 @@ pub fn sieve(sample: Sample, limits: [SizeLimit]) -> Sample? {
   claim (result is none) == lacks_large_beans(sample.sieves, limits)
   claim if result is some(left) {
     is_good_sieving(left.sieves, sample.sieves, limits)
+      and is_rounded_sieving(left.sieves, sample.sieves, limits)
       and left.moisture == sample.moisture
       and left.piles == sample.piles
   }
@@ -34,8 +70,17 @@ pub fn sieve(sample: Sample, limits: [SizeLimit]) -> Sample? {
     }
   }
 
+  // **No needless sieving.**
+  claim if every limit in limits { satisfies_size(sample.sieves, limit) } { result == sample }
+
   most = most_that_can_stay(sample, limits)
-  if most == 0 { none } else { sample.keeping_largest(weight_after_rounding(sample, most)) }
+  if most == 0 { return none }
+
+  left = sample.keeping_largest(weight_after_rounding(sample, most))
+  spec least = sample.keeping_largest(most)
+  prove is_least_sieving(least.sieves, sample.sieves, limits)
+  prove is_rounded_from(left.sieves, least.sieves, sample.sieves)
+  left
 }
 
 // Returns the weight of sound beans that stays, if what goes from each screen is rounded up. The
@@ -43,8 +88,21 @@ pub fn sieve(sample: Sample, limits: [SizeLimit]) -> Sample? {
 fn weight_after_rounding(sample: Sample, most: Int) -> Int {
   require 0 < most <= sample.sound_milligrams()
 
+  claim most - 100 < result <= most
+  claim every at, reading in sample.sieves {
+    weight_taken(sample.sieves, at, result)
+      == rounded_amount(weight_taken(sample.sieves, at, most), reading.milligrams)
+  }
+
+  // Rounding never reaches a screen that the least sieving leaves alone, so some beans stay.
+  claim every screen: Int {
+    if held_weight(sample.sieves, screen) <= most { held_weight(sample.sieves, screen) <= result }
+  }
+
   var held = 0
-  for reading in sample.sieves {
+  for at, reading in sample.sieves {
+    invariant held == sound_weight(sample.sieves[..at]) and held <= most
+
     held += reading.milligrams
     if held > most {
       // **Honest loss.** A screen can't give more than it holds.
@@ -59,10 +117,13 @@ fn weight_after_rounding(sample: Sample, most: Int) -> Int {
 fn most_that_can_stay(sample: Sample, limits: [SizeLimit]) -> Int {
   claim is_most_that_can_stay(result, sample.sieves, limits)
   claim (result == 0) == lacks_large_beans(sample.sieves, limits)
+  claim result == 0 or any screen: Int { 0 < held_weight(sample.sieves, screen) <= result }
 
   var most = sample.sound_milligrams()
+  prove held_weight(sample.sieves, 0) == most
   for at, limit in limits {
     invariant is_most_that_can_stay(most, sample.sieves, limits[..at])
+    invariant most == 0 or any screen: Int { 0 < held_weight(sample.sieves, screen) <= most }
 
     if limit.least_held > 0 {
       most = min(most, sample.milligrams_held_by(limit.screen) * whole_share / limit.least_held)
