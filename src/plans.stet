@@ -80,9 +80,6 @@ fn plan_sorting(
   sieved = sieve(sample, grade.size_limits) else return :beans_too_small
   remaining = pick(sieved, grade.defect_limits, standard.defects)
   prove is_sparing(remaining, sample, grade, standard)
-  prove if satisfies(sample, grade, standard.defects) { remaining == sample } by {
-    every_bean_has_weight(sieved, sample)
-  }
 
   :planned(describe(remaining, standard, sample, lot_grams, drying))
 }

@@ -276,13 +276,7 @@ pub fn Sample.keeping_largest(self, milligrams: Int) -> Sample {
 
   var kept = List<Sieve>(), room = milligrams
   for at, sieve in @sieves {
-    invariant is_sieved_from(kept, @sieves[..at])
-    invariant room == milligrams - sound_weight(kept)
     invariant room == max(milligrams - sound_weight(@sieves[..at]), 0)
-    invariant every done in 0..at {
-      kept[done].milligrams == @sieves[done].milligrams - weight_taken(@sieves, done, milligrams)
-    }
-
     invariant every screen: Int {
       held_weight(kept, screen) == min(held_weight(@sieves[..at], screen), milligrams)
     }

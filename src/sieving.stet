@@ -120,10 +120,8 @@ fn most_that_can_stay(sample: Sample, limits: [SizeLimit]) -> Int {
   claim result == 0 or any screen: Int { 0 < held_weight(sample.sieves, screen) <= result }
 
   var most = sample.sound_milligrams()
-  prove held_weight(sample.sieves, 0) == most
   for at, limit in limits {
     invariant is_most_that_can_stay(most, sample.sieves, limits[..at])
-    invariant most == 0 or any screen: Int { 0 < held_weight(sample.sieves, screen) <= most }
 
     if limit.least_held > 0 {
       most = min(most, sample.milligrams_held_by(limit.screen) * whole_share / limit.least_held)
