@@ -14,13 +14,18 @@ the plan that gains most after its costs, if any gains at all.
 That prints [a grower's ticket](hosts/c/ticket.txt), which ends:
 
     For Excelso:
-      sieve out 3.922 g from the pan
+      sieve out 4.0 g from the pan
       pick out 6 black
       pick out 2 sour
       pick out 1 stone
-      the sample loses 5.662 g, and the lot 8.089 kg
-      491.911 kg of Excelso at 22500 pays 11067997
-    Advice: sort for Excelso, and gain 917997 pesos after the cost of sorting
+      the sample loses 5.740 g, and the lot 8.200 kg
+      491.800 kg of Excelso at 22500 pays 11065500
+    Advice: sort for Excelso, and gain 915500 pesos after the cost of sorting
+
+The scale at a sorting bench reads to a tenth of a gram, so a plan rounds what it sieves out of each
+screen, and the pan, up to a tenth. Its picking, its losses, its payment and the advice follow from
+the rounded amounts. Where that would be more than a screen holds, the plan just empties the screen,
+and the station prints a line such as `sieve out all 8.938 g from the pan`.
 
 ## A wet lot
 
@@ -34,13 +39,13 @@ water.
 
     For Excelso:
       dry to 12.00%, which takes out 3.410 kg of water and costs 60230
-      sieve out 3.894 g from the pan
+      sieve out 3.9 g from the pan
       pick out 6 black
       pick out 2 sour
       pick out 1 stone
-      the sample loses 8.012 g, and the lot 11.441 kg
-      488.559 kg of Excelso at 22500 pays 10992577
-    Advice: dry and sort for Excelso, and gain 782347 pesos after the cost of drying and sorting
+      the sample loses 8.018 g, and the lot 11.449 kg
+      488.551 kg of Excelso at 22500 pays 10992397
+    Advice: dry and sort for Excelso, and gain 782167 pesos after the cost of drying and sorting
 
 A plan dries only if the coffee is too wet for its grade, and only to the wettest that the grade
 allows. It then sorts the dried coffee, so what's to be sieved out is in dried weights. The losses
@@ -101,7 +106,8 @@ is in whole pesos.
 Each result has a `kind`, and then either `ok` or `failed`, which you free with its `coffee_drop_`
 function if it has one. A plan holds the sample that it leaves, which you can pass to `coffee_quote`.
 Its `drying`, if it has one, gives the new moisture, the water that the sample and the lot each lose,
-and the cost. Its `takes_beans_out` is false if drying is enough.
+and the cost. Its `takes_beans_out` is false if drying is enough. Each amount in its `sieve_out` is a
+multiple of 100 mg, or else all that the screen holds.
 
 Threads can share a standard. dist/c/coffee.h documents the types, and
 [hosts/c/station.c](hosts/c/station.c) is a caller to start from.
@@ -145,8 +151,12 @@ These hold for every standard and every sample:
   any drying, no sorting that leaves some sound beans could reach it. The reason that's given is
   true: the coffee is drier or wetter than the grade allows, or else, after any drying, a screen that
   has to hold some beans holds none.
-- No other sieving of the sample, after any drying, meets the size limits and loses less. No single
-  bean that a plan picks out could be put back.
+- What a plan takes from each screen, and from the pan, is what the least sieving would, rounded up to
+  a tenth of a gram but never to more than is there. So it's less than 0.1 g more, from each and in
+  all. The least sieving takes the smallest beans first, and no other sieving of the sample, after any
+  drying, meets the size limits and loses less.
+- A plan sieves nothing out if the sample, after any drying, meets its grade's size limits.
+- No single bean that a plan picks out could be put back.
 - A plan is advised exactly when one of the plans raises the payment by more than its own costs, and
   the advised plan gains at least as much as the others. Of two with the same gain, it's the one for
   the better grade. Only the listed plans are compared, and none of them sorts before it dries.
@@ -182,4 +192,4 @@ The proofs stop at these points:
   a stone as five defects, whose plan loses 1.964 g more than the lightest, or 0.56% of the lot.
 
 Plans take each defective bean to weigh the average of its kind, and the lot to be like its sample.
-They have no safety margin, so weigh and grade the dried or sorted lot before you pay for it.
+They may have no safety margin, so weigh and grade the dried or sorted lot before you pay for it.
