@@ -144,26 +144,31 @@ These hold for every standard and every sample:
   wettest that the grade allows. The dried weights and the cost of drying are as NOTES.md says.
 - No plan wets the coffee, or promises more dry coffee than the lot had.
 - The water and the beans that a plan takes out, and what it leaves, add up to the sample. The lot's
-  loss and what's paid for add up to the lot. Sorting takes the same share of the lot as of the
-  sample, both after any drying, rounded up to a gram.
-- A plan takes beans out exactly when the sample, after any drying, doesn't meet its grade.
-- A better grade has no plan only if the coffee is too wet for it and can't be dried, or if, after
-  any drying, no sorting that leaves some sound beans could reach it. The reason that's given is
-  true: the coffee is drier or wetter than the grade allows, or else, after any drying, a screen that
-  has to hold some beans holds none.
-- What a plan takes from each screen, and from the pan, is what the least sieving would, rounded up to
-  a tenth of a gram but never to more than is there. So it's less than 0.1 g more, from each and in
-  all. The least sieving takes the smallest beans first, and no other sieving of the sample, after any
-  drying, meets the size limits and loses less.
-- A plan sieves nothing out if the sample, after any drying, meets its grade's size limits.
-- No single bean that a plan picks out could be put back.
-- A plan is advised exactly when one of the plans raises the payment by more than its own costs, and
-  the advised plan gains at least as much as the others. Of two with the same gain, it's the one for
-  the better grade. Only the listed plans are compared, and none of them sorts before it dries.
+  loss and what's paid for add up to the lot.
+- A plan is advised exactly when one of the listed plans raises the payment by more than its own
+  costs. It's the one that gains most, and of two with the same gain, the one for the better grade.
 - Nothing overflows or panics, and compiling and appraising always end.
+
+These are proved of sorting. If the coffee is dried first, they're about the dried sample and lot:
+
+- Each better grade has a plan, unless the moisture rules it out, or no sorting that leaves some sound
+  beans could reach it. The reason that's given is true: the coffee is too dry, it's too wet and can't
+  be dried, or no beans are large enough.
+- A plan takes beans out exactly when the sample doesn't meet its grade.
+- A plan sieves nothing out if the sample meets its grade's size limits.
+- A plan sieves out the least weight that meets the size limits, smallest beans first, and rounds each
+  amount up to a tenth of a gram, but never to more than is there. Rounding adds less than 0.1 g in
+  all.
+- Putting back any one bean that a plan picks out would break a limit.
+- Sorting takes the same share of the lot as of the sample, rounded up to a gram.
 
 The proofs stop at these points:
 
+- Beans that are large enough while wet can still be sieved. Dried weights are rounded down, so a
+  sample that's right at a size limit can just miss it. Its plan then sieves out 0.1 g and bears the
+  whole cost of sorting, which can turn the advice to "don't dry or sort".
+- The advice is the best of the listed plans, and not of every way to treat the lot. Other picking
+  (see below), or sorting before drying, can gain more, even when no plan is advised.
 - What a standard's text means, and which lines are well formed, is written out in
   [src/wording.stet](src/wording.stet), [src/meaning.stet](src/meaning.stet) and the end of
   [src/numbers.stet](src/numbers.stet). Nothing proves that those say what this page does.
