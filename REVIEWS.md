@@ -71,3 +71,83 @@ These are gaps that README.md or NOTES.md name, apart from 3 and 4. "A and B" is
 9. **A sample that's far beyond a real one is slow.** Take 100 kinds of 100,000 beans, and five grades
    that each limit every kind. That took 33 s with 100 kg of sound beans, and was stopped at 100 s
    with 1 mg. Twenty kinds of 100 beans, with six grades, took 0.02 s.
+
+## 2027-01-08, at d5b5dac
+
+A second look at the same code, where the review above didn't go. **No bug found.** Case 10 is the
+nearest to one.
+
+### What was tried
+
+- 33,958 copies of mirador.standard with one byte added, changed or dropped, against a separate reader.
+  They agreed on the line of each refusal, and on a random lot's payment under the 5,565 accepted.
+- 58,884 lots through this build and the one before the last ticket. Plans that sieve nothing were the
+  same, and each amount sieved grew by less than 0.1 g. Three older stations needed only rebuilding.
+- 44,904 lots with stones, sticks and pods under made-up standards, against the exact best picking,
+  and about 95,000 lots with their defects entered in two orders.
+- Running out of memory inside `coffee_TRY`, at each limit below 40,000 bytes. Values made on one thread
+  and freed on another, 80 KB stacks, a fork, other rounding modes and floating-point traps. No answer
+  changed, and valgrind found nothing in a shorter run.
+- The release build, and builds with seven sets of C flags, all gave the wet lot's example ticket.
+- 109,200 very dirty samples, of 12 kinds with up to 3,000 beans each, took under 0.01 s each. Standards
+  with 5,000 grades, 2,000 kinds or a million comments took under 0.5 s.
+- A standard in UTF-16, one given twice, a folder as either input and a full disk were each reported.
+
+### For the owner to decide
+
+The numbers go on from those above, and "A and B" is the same standard.
+
+10. **The order in which the defects are entered can change the plan, its payment and the advice.**
+    Under Mirador, these readings get "don't sort", with a plan that picks 18 shell and 2 immature and
+    pays 11,207,565:
+
+        lot 500000
+        sorting 1210000
+        moisture 1100
+        sieve 17 0
+        sieve 15 336660
+        sieve 14 0
+        sieve 0 0
+        defect insect 26 4940
+        defect shell 18 1080
+        defect sour 2 360
+        defect immature 58 6960
+
+    With the last four lines reversed, the plan picks 2 sour and 13 shell and pays 11,213,347, and the
+    advice is to sort and gain 3,347. The order changed the loss in 11 of 30,000 lots under Mirador.
+    Under made-up standards, the worst difference was 42,192 pesos on 500 kg. It isn't counted as a
+    bug because both plans work, and you've settled that picking need not be the lightest. Should one
+    sample always get one plan?
+11. **Picking can lose more than the worst that README.md reports,** which is 1.964 g.
+
+        defect stick counts 5
+        defect rock counts 5
+        defect stone counts 2
+        defect sour counts 1
+        grade A pays 24000 per kg
+          at most 5 defects per 350 g
+        grade B pays 20000 per kg
+
+    Take 500 kg, with 333.960 g of sound beans, 2 stick of 0.720 g, 2 rock of 11.240 g, 2 stone of
+    2.960 g and 8 sour of 1.120 g. The plan keeps 4 sour and pays 11,469,240. Keeping the 2 stone
+    instead loses 2.400 g less, and pays 11,551,536. Five of the 44,904 lots were over 1.964 g.
+12. **A sample of any weight is accepted, so a slip can raise the payment with no warning.** Under
+    Mirador, one bean of 0.150 g on screen 17 has 500 kg paid as Supremo. The example lot without its
+    stone is Corriente, for 10,000,000. With one zero too many, `sieve 17 1820000`, it's Excelso, for
+    11,250,000. Should a standard be able to say what a sample has to weigh?
+13. **A limit that's written inside a grade's line becomes part of its name.** The line
+    `grade A at least 90% on screen 17 pays 24000 per kg` is accepted, and 500 kg with nothing on
+    screen 17 is paid 12,000,000. The ticket does show the odd name. A grade with no limits is also
+    accepted above other grades, which no lot can then get. Should either be refused?
+14. **Beans that shrink as they dry can turn an advised gain into a loss.** README.md names this gap.
+    In the ticket's case 5, if 0.150 g (one bean) drops from screen 17 to the pan, the dried and sorted
+    lot is B, for 9,307,000, until it's sieved again. It was promised 11,168,400, and stood at
+    10,000,000.
+15. **A plan can fail if the pieces of one kind differ in weight.** README.md names this gap too. Say
+    that a stone counts 2, and A allows 2 defects per 350 g. With 349 g of sound beans and stones of
+    0.5 g and 1.5 g, the plan for 500 kg is "pick out 1 stone", for 11,965,800. A grower who picks the
+    larger one is left with B, for 9,957,260.
+16. **Amounts with three decimal places are common.** NOTES.md asks about "sieve out all 8.938 g", which
+    departs from the ticket's one decimal place. Dried weights are seldom whole tenths, so it's the
+    usual line when a wet lot's screen is emptied, and hosts/c/wet_ticket.txt has it twice. Emptying
+    a screen needs no scale, so this is only a matter of wording.
