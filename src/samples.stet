@@ -34,6 +34,10 @@ pub type BadSample =
   | repeated_defect(Size)
   | no_sound_beans
   | bad_name(Size)
+  | wrong_weight(Weights)
+
+// In milligrams, what a sample's readings add up to, and what it weighed before it was split.
+pub data Weights { readings: Int, weighed: Int }
 
 export fn BadSample.message(self) -> Text {
   match self {
@@ -45,8 +49,14 @@ export fn BadSample.message(self) -> Text {
     :repeated_defect(at) => "defect reading {at + 1} repeats a name"
     :no_sound_beans => "there are no sound beans on the sieves"
     :bad_name(at) => "defect reading {at + 1} has a name that isn't UTF-8"
+    :wrong_weight(weights) => "the readings add up to {in_grams(weights.readings)} g, but the whole"
+      + " sample weighed {in_grams(weights.weighed)} g"
   }
 }
+
+type Grams = Decimal(3)
+
+fn in_grams(milligrams: Int) -> Text { Grams.units(milligrams).text().with_commas() }
 
 // These two are readings that have been checked. The readings themselves have plain Ints and bytes,
 // because a value outside its type would stop the C program, and a scale or a clerk can give any.
@@ -112,6 +122,16 @@ export fn Sample.new(moisture: Int, sieves: [SieveReading], defects: [DefectRead
   Sample { moisture: share, sieves: stack, piles }
 }
 
+// As `Sample.new`, for a station that weighed the whole sample before it was split.
+export fn Sample.new_weighed(
+  moisture: Int,
+  sieves: [SieveReading],
+  defects: [DefectReading],
+  _whole_milligrams: Int,
+) -> Sample fails BadSample {
+  Sample.new(moisture, sieves, defects)
+}
+
 // These give NOTES.md's numbers again, so that a change to one of the code's limits is noticed.
 pub spec fn are_good_readings(
   moisture: Int,
@@ -165,6 +185,7 @@ pub spec fn is_fault_in(
     :bad_sieve(_) | :repeated_sieve(_) => is_sieve_fault(bad, sieves)
     :bad_name(_) | :bad_defect(_) | :repeated_defect(_) => is_defect_fault(bad, defects)
     :no_sound_beans => every sieve in sieves { sieve.milligrams == 0 }
+    :wrong_weight(_) => false
   }
 }
 

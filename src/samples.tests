@@ -81,3 +81,12 @@ test message_for {
   :no_sound_beans     => "there are no sound beans on the sieves"
   :bad_name(4)        => "defect reading 5 has a name that isn't UTF-8"
 }
+
+fn wrong_weight_message(readings: Int, weighed: Int) -> Text {
+  BadSample.wrong_weight(Weights { readings, weighed }).message()
+}
+
+test wrong_weight_message {
+  1_987_400, 349_400 => "the readings add up to 1,987.400 g, but the whole sample weighed 349.400 g"
+  50, -1             => "the readings add up to 0.050 g, but the whole sample weighed -0.001 g"
+}

@@ -23,6 +23,11 @@ build station
 dist/station hosts/c/mirador.standard < hosts/c/lot.txt > dist/ticket.txt
 diff hosts/c/ticket.txt dist/ticket.txt
 
+# The whole weight can be on any line, or left out.
+for edit in '1{h;d}; $G' '/weighed/d'; do
+  sed "$edit" hosts/c/lot.txt | dist/station hosts/c/mirador.standard | diff hosts/c/ticket.txt -
+done
+
 # Edits the readings with sed, and expects an exit status and some text in the output.
 standard=hosts/c/mirador.standard
 readings=hosts/c/lot.txt
@@ -41,11 +46,11 @@ expect 's/moisture .*/moisture 1201/' 0 "the coffee is too wet"
 expect 's/moisture .*/moisture 899/' 0 "500.000 kg with no grade"
 expect 's/moisture .*/moisture 999/' 0 "the coffee is too dry"
 expect '/shell/d' 0 "Sample: 349.370 g with 21 full defects"
-expect '/black/d; /sour/d; /stone/d; /broken/d; /insect/d; s/shell .*/shell 2 180/' 0 "with 0 2/3 full"
-expect 's/sieve 17 .*/sieve 17 0/' 0 "no beans are large enough"
+expect '/weighed/d; /shell/!{/defect/d}; s/shell .*/shell 2 180/' 0 "with 0 2/3 full"
+expect '/weighed/d; s/sieve 17 .*/sieve 17 0/' 0 "no beans are large enough"
 expect '/moisture/d' 1 "the moisture isn't between 0% and 100%"
 expect '/lot/d' 1 "the lot has to weigh from 0 to 1,000 tonnes"
-expect '/sieve 15/d' 1 "the standard needs a reading for screen 15"
+expect '/weighed/d; /sieve 15/d' 1 "the standard needs a reading for screen 15"
 expect 's/sieve 0 .*/sieve 0 -20/' 1 "sieve reading 4 has an impossible screen or weight"
 expect 's/black/blak/' 1 "the standard has no defect named 'blak'"
 expect 's/black/da\xf1ado/' 1 "defect reading 1 has a name that isn't UTF-8"
@@ -53,15 +58,15 @@ expect 's/1120/11.2/' 1 "can't read '11.2' as a whole number"
 
 # The grower follows the ticket's plan for Excelso, and the clerk enters what's left. Its only margin
 # is the 78 mg that rounding took.
-picked='/black/d; /stone/d; s/sour .*/sour 3 450/; s/lot .*/lot 491800/'
+picked='/weighed/d; /black/d; /stone/d; s/sour .*/sour 3 450/; s/lot .*/lot 491800/'
 expect "$picked; s/sieve 0 .*/sieve 0 5000/" 0 "stands: 491.800 kg of Excelso at 22500 pays 11065500"
 expect "$picked; s/sieve 0 .*/sieve 0 5078/" 0 "stands: 491.800 kg of Excelso at 22500 pays 11065500"
 expect "$picked; s/sieve 0 .*/sieve 0 5079/" 0 "stands: 491.800 kg of Corriente"
 
 # No reading is lost to a later one, or behind a zero byte.
-expect 's/moisture .*/moisture 1400\nmoisture 1120/' 1 "line 4 repeats 'moisture'"
-expect 's/defect black/\x00&/' 1 "line 8 isn't a reading"
-expect 's/lot 500/&\x00/' 1 "line 1 isn't a reading"
+expect 's/moisture .*/moisture 1400\nmoisture 1120/' 1 "line 5 repeats 'moisture'"
+expect 's/defect black/\x00&/' 1 "line 9 isn't a reading"
+expect 's/lot 500/&\x00/' 1 "line 2 isn't a reading"
 
 # That goes for every sort of line, and wherever the zero byte is.
 at=0
@@ -75,7 +80,7 @@ done < hosts/c/lot.txt
 
 # A lot with no reading for the pan is refused, and no ticket is printed.
 status=0
-sed '/sorting/d; /defect/d; /sieve 0/d' hosts/c/lot.txt |
+sed '/weighed/d; /sorting/d; /defect/d; /sieve 0/d' hosts/c/lot.txt |
   dist/station hosts/c/mirador.standard > dist/refusal.txt 2>&1 || status=$?
 echo "station: the standard needs a reading for the pan" | diff - dist/refusal.txt
 test "$status" = 1
@@ -102,9 +107,9 @@ Advice: don't sort"
 
 bad_charge="a charge for drying has to be from 0 to 1,000,000,000 pesos"
 expect 's/drying .*/drying -1 3000/' 1 "$bad_charge"
-expect 's/drying .*/drying 50000 1000000001/; /sieve 0/d' 1 "$bad_charge"
+expect 's/drying .*/drying 50000 1000000001/; /weighed/d; /sieve 0/d' 1 "$bad_charge"
 expect 's/drying .*/drying -1 3000/; s/sorting .*/sorting -1/' 1 "the cost of sorting is negative"
-expect 's/drying .*/drying 50000/' 1 "line 3 isn't a reading"
+expect 's/drying .*/drying 50000/' 1 "line 4 isn't a reading"
 expect 's/drying .*/drying 50000 3k/' 1 "can't read '3k' as a whole number"
 expect '1s/^/drying 0 0\ndrying 0 0\n/' 1 "line 2 repeats 'drying'"
 
@@ -143,7 +148,8 @@ grade A pays 24000 per kg
 grade B pays 20000 per kg
 END
 weighing() {
-  echo "$clean; s/sieve 17 .*/sieve 17 $1/; s/sieve 0 .*/sieve 0 $2/; s/moisture .*/moisture $3/"
+  echo "$clean; s/weighed .*/weighed $(($1 + $2))/"
+  echo "s/sieve 17 .*/sieve 17 $1/; s/sieve 0 .*/sieve 0 $2/; s/moisture .*/moisture $3/"
 }
 expect "$(weighing 306000 44000 1100); /drying/d" 0 "sieve out 10.0 g from the pan"
 expect "$(weighing 306000 44001 1100); /drying/d" 0 "sieve out 10.1 g from the pan"

@@ -4,6 +4,7 @@
 //
 // Each line of the readings is one of these:
 //
+//     weighed MILLIGRAMS             (the whole sample before it was split, if it was weighed)
 //     lot GRAMS
 //     sorting PESOS                  (0 if it's left out)
 //     drying FEE PRICE               (pesos per lot and per kg of water, if there's a dryer)
@@ -23,8 +24,8 @@
 #define TEXT(text) (int)(text).size, (text).data
 
 typedef struct {
-  int64_t lot_grams, sorting_cost, drying_fee, water_price, moisture;
-  bool has_lot_grams, has_sorting_cost, has_dryer, has_moisture;
+  int64_t whole_milligrams, lot_grams, sorting_cost, drying_fee, water_price, moisture;
+  bool is_weighed, has_lot_grams, has_sorting_cost, has_dryer, has_moisture;
   coffee_SieveReading sieves[coffee_max_readings];
   coffee_DefectReading defects[coffee_max_readings];
   size_t sieve_count, defect_count;
@@ -77,7 +78,9 @@ static bool add_reading(Readings *readings, char *line, int at) {
     words[count++] = word;
   }
 
-  if (count == 2 && !strcmp(words[0], "lot")) {
+  if (count == 2 && !strcmp(words[0], "weighed")) {
+    readings->whole_milligrams = only_number(words, &readings->is_weighed, at);
+  } else if (count == 2 && !strcmp(words[0], "lot")) {
     readings->lot_grams = only_number(words, &readings->has_lot_grams, at);
   } else if (count == 2 && !strcmp(words[0], "sorting")) {
     readings->sorting_cost = only_number(words, &readings->has_sorting_cost, at);
@@ -123,7 +126,11 @@ static Readings read_readings(void) {
 static coffee_Sample make_sample(const Readings *readings) {
   coffee_SieveReadingSlice sieves = {readings->sieves, readings->sieve_count};
   coffee_DefectReadingSlice defects = {readings->defects, readings->defect_count};
-  coffee_SampleOrBadSample made = coffee_Sample_new(readings->moisture, sieves, defects);
+  coffee_SampleOrBadSample made =
+      readings->is_weighed
+          ? coffee_Sample_new_weighed(readings->moisture, sieves, defects,
+                                      readings->whole_milligrams)
+          : coffee_Sample_new(readings->moisture, sieves, defects);
   if (made.kind == coffee_SampleOrBadSample_failed) refuse(coffee_BadSample_message(&made.failed));
   return made.ok;
 }

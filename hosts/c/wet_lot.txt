@@ -1,3 +1,4 @@
+weighed 350000
 lot 500000
 sorting 150000
 drying 50000 3000
