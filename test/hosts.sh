@@ -56,6 +56,27 @@ expect 's/black/blak/' 1 "the standard has no defect named 'blak'"
 expect 's/black/da\xf1ado/' 1 "defect reading 1 has a name that isn't UTF-8"
 expect 's/1120/11.2/' 1 "can't read '11.2' as a whole number"
 
+# A slip in the readings is caught by the whole weight, and only by that.
+no_stone='/stone/d; s/weighed .*/weighed 349400/'
+extra_zero='s/sieve 17 .*/&0/'
+expect "$no_stone" 0 "stands: 500.000 kg of Corriente at 20000 pays 10000000"
+expect "$no_stone; $extra_zero" 1 "add up to 1,987.400 g, but the whole sample weighed 349.400 g"
+expect "$no_stone; $extra_zero; /weighed/d" 0 "stands: 500.000 kg of Excelso at 22500 pays 11250000"
+expect '/defect/d; s/sieve 0 .*/sieve 0 900/' 1 "add up to 334.400 g"
+expect 's/sieve 17 .*/sieve 17 185500/' 0 "Sample: 353.500 g"
+expect 's/sieve 17 .*/sieve 17 178500/' 0 "Sample: 346.500 g"
+expect 's/sieve 17 .*/sieve 17 185501/' 1 "add up to 353.501 g"
+expect 's/sieve 17 .*/sieve 17 178499/' 1 "add up to 346.499 g"
+expect 's/weighed .*/weighed 0/' 1 "the whole sample weighed 0.000 g"
+expect 's/weighed .*/weighed -1/' 1 "the whole sample weighed -0.001 g"
+expect 's/weighed .*/weighed 9223372036854775807/' 1 "weighed 9,223,372,036,854,775.807 g"
+expect 's/weighed .*/weighed -9223372036854775808/' 1 "weighed -9,223,372,036,854,775.808 g"
+
+# That comes after the sample's other faults, and before any reason to refuse the lot.
+expect 's/weighed .*/weighed 1/; /sieve 15/p' 1 "sieve reading 3 repeats a screen"
+expect '/sieve 0/d' 1 "add up to 341.000 g"
+expect 's/weighed .*/weighed 1/; /lot/d; s/sorting .*/sorting -1/' 1 "weighed 0.001 g"
+
 # The grower follows the ticket's plan for Excelso, and the clerk enters what's left. Its only margin
 # is the 78 mg that rounding took.
 picked='/weighed/d; /black/d; /stone/d; s/sour .*/sour 3 450/; s/lot .*/lot 491800/'
