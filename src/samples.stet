@@ -127,9 +127,35 @@ export fn Sample.new_weighed(
   moisture: Int,
   sieves: [SieveReading],
   defects: [DefectReading],
-  _whole_milligrams: Int,
+  whole_milligrams: Int,
 ) -> Sample fails BadSample {
+  spec total = sieves.sum(sieve => sieve.milligrams) + defects.sum(defect => defect.milligrams)
+
+  // **Whole weight.** The sample that's graded weighs from 99% to 101% of what was given.
+  claim if succeeds { is_within_1_percent(whole_weight(result), whole_milligrams) }
+
+  // The weight changes nothing else.
+  claim if succeeds { result == Sample.new(moisture, sieves, defects) }
+
+  // **True reasons.** Any other fault comes first.
+  claim succeeds
+    == (are_good_readings(moisture, sieves, defects)
+      and is_within_1_percent(total, whole_milligrams))
+  claim if fails bad {
+    if are_good_readings(moisture, sieves, defects) {
+      bad is :wrong_weight(weights)
+        and weights.readings == total
+        and weights.weighed == whole_milligrams
+    } else {
+      is_fault_in(bad, moisture, sieves, defects)
+    }
+  }
+
   Sample.new(moisture, sieves, defects)
+}
+
+spec fn is_within_1_percent(total: Int, weighed: Int) -> Bool {
+  99 * weighed <= 100 * total <= 101 * weighed
 }
 
 // These give NOTES.md's numbers again, so that a change to one of the code's limits is noticed.
