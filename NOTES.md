@@ -35,6 +35,8 @@
     pan, than the least sieving would.
 15. **No needless sieving.** If my beans are already large enough for a grade, after any drying, I'm
     not told to sieve any out.
+16. **Whole weight.** If I give my sample's whole weight, my lot is never graded on readings that miss
+    it by more than 1%.
 
 ## Other rules
 - Only the sound beans are sieved, so a size limit is a share of their weight.
@@ -79,8 +81,11 @@
 - A missing pan is the reason that's given only if there's no other reason to refuse the lot.
 - A sample needs some sound beans, can't repeat a screen or a defect, and each of its defective beans
   has to weigh at least a milligram. Its defects' names have to be UTF-8.
-- The example station refuses readings that give the lot, the cost of sorting, the dryer or the
-  moisture twice, or that have a zero byte.
+- Readings that miss the whole weight are refused after the sample's other faults, and before any
+  reason to refuse the lot. No readings match a whole weight of 0 or less. The sample that a plan
+  leaves isn't held to that weight.
+- The example station refuses readings that give the whole weight, the lot, the cost of sorting, the
+  dryer or the moisture twice, or that have a zero byte.
 - So that the arithmetic stays exact, these are the largest numbers that are accepted: screen 64; 100
   kinds of defect in a sample; 100,000 beans and 100 kg in a reading; a lot of 1,000 tonnes;
   1,000,000,000 pesos per kg; limits per 100,000 g; a numerator of 100,000; and 1,000,000 for a

@@ -85,12 +85,16 @@ grade Corriente pays 20000 per kg
 
 ## Calling it from C
 
-To take a sample's readings, pick out its defective beans, and count and weigh each kind. Then sieve
-the sound beans, and weigh what's on each screen and in the pan, which is screen 0.
+To take a sample's readings, weigh it whole, pick out its defective beans, and count and weigh each
+kind. Then sieve the sound beans, and weigh what's on each screen and in the pan, which is screen 0.
+
+The whole weight is optional, and the example station takes it as `weighed 350000`. If the screens,
+the pan and the piles together miss it by more than 1% of it, the sample fails with `wrong_weight`,
+which gives both weights.
 
 Each screen that the standard names needs a reading, even of 0, and so does the pan if any grade
 limits size. Otherwise a quote or an appraisal fails with `missing_screen` and that screen's number.
-The library can't tell if you used some other screen and forgot its reading.
+Only the whole weight can show that you used some other screen and forgot its reading.
 
 Samples are weighed in milligrams and lots in grams. Moisture is in hundredths of a percent, and money
 is in whole pesos.
@@ -99,6 +103,7 @@ is in whole pesos.
 |-|-|
 | `coffee_compile(source)` | A `Standard`, or the line and message of its first mistake |
 | `coffee_Sample_new(moisture, sieves, defects)` | A `Sample`, or the reading that's wrong |
+| `coffee_Sample_new_weighed(moisture, sieves, defects, whole_milligrams)` | The same, with the readings checked against the whole weight |
 | `coffee_quote(&standard, &sample, lot_grams)` | The grade, price, payment and exact number of full defects |
 | `coffee_appraise(&standard, &sample, lot_grams, sorting_cost)` | That quote, a plan for each better grade or the reason that there's none, and the advice |
 | `coffee_appraise_with_dryer(&standard, &sample, lot_grams, sorting_cost, drying_fee, water_price)` | The same, with plans that dry the coffee first if it's too wet |
@@ -115,6 +120,17 @@ Threads can share a standard. dist/c/coffee.h documents the types, and
 A bad number, or a name that isn't UTF-8, comes back as a failure. But a lack of memory aborts the
 program unless the call is inside `coffee_TRY`. NOTES.md lists the numbers' ranges.
 
+## What goes unnoticed
+
+Each of these can change the grade and the payment, with no warning:
+
+- A slip that leaves the readings within 1% of the whole weight, such as a forgotten small pile. The
+  example lot's six black beans weigh only 0.24% of its sample.
+- A slip that doesn't change the total weight, such as a wrong count, screen or moisture.
+- Any slip in the readings, if no whole weight is given. Give it first, so that readings that are cut
+  short don't lose it.
+- A standard that's cut short, and so has lost its last limits or grades.
+
 ## What's proved
 
 These hold for every standard and every sample:
@@ -128,6 +144,9 @@ These hold for every standard and every sample:
   puts a kind in such a group.
 - Readings are accepted exactly when they meet the rules in NOTES.md, and the sample is then just
   what was read. A refusal names a fault that they really have.
+- If a whole weight is given, good readings are accepted exactly when their total is within 1% of it,
+  and make the same sample as without it. The refusal gives both weights, and any other fault in the
+  readings comes first.
 - A lot is refused only for a weight, a sorting cost or a charge for drying that's out of range, a
   defect that the standard doesn't have, or no reading for a screen or a pan that it needs. The
   refusal names one that applies. With a dryer, the sorting cost comes first and the charges next.

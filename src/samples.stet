@@ -122,7 +122,8 @@ export fn Sample.new(moisture: Int, sieves: [SieveReading], defects: [DefectRead
   Sample { moisture: share, sieves: stack, piles }
 }
 
-// As `Sample.new`, for a station that weighed the whole sample before it was split.
+// As `Sample.new`, for a station that weighed the whole sample before it was split. The
+// readings are also refused if their total differs from that weight by more than 1% of it.
 export fn Sample.new_weighed(
   moisture: Int,
   sieves: [SieveReading],
@@ -151,7 +152,14 @@ export fn Sample.new_weighed(
     }
   }
 
-  Sample.new(moisture, sieves, defects)
+  sample = Sample.new(moisture, sieves, defects)
+  readings = sample.milligrams()
+  difference = i128(readings) - whole_milligrams
+  if max(difference, -difference) * 100 > whole_milligrams {
+    fail :wrong_weight(Weights { readings, weighed: whole_milligrams })
+  }
+
+  sample
 }
 
 spec fn is_within_1_percent(total: Int, weighed: Int) -> Bool {
