@@ -4,6 +4,7 @@ import /src/compiler { compile }
 import /src/dryers { Drying }
 import /src/fixtures { sample_of }
 import /src/plans { Plan }
+import /src/quotes { quote }
 import ./wet_lots { example_lot, mirador, plan_at }
 
 const a_b = """
@@ -17,9 +18,9 @@ fn dry_lot(sieves: [(Int, Int)], sorting_cost: Int = 150_000) -> Appraisal {
   appraise(compile(a_b), sample_of(sieves, []), 500_000, sorting_cost)
 }
 
-fn wet_lot(sieves: [(Int, Int)], moisture: Int = 1400) -> Appraisal {
+fn wet_lot(sieves: [(Int, Int)], moisture: Int = 1400, lot_grams: Int = 500_000) -> Appraisal {
   sample = sample_of(sieves, [], moisture)
-  appraise_with_dryer(compile(a_b), sample, 500_000, 150_000, 50_000, 3_000)
+  appraise_with_dryer(compile(a_b), sample, lot_grams, 150_000, 50_000, 3_000)
 }
 
 fn sieved_out(plan: Plan) -> List<Int> { plan.sieve_out.map(out => out.milligrams) }
@@ -81,15 +82,38 @@ test "beans that are large enough aren't sieved, though their dried weights aren
   expect sieved_out(plan) == [0, 0] and not plan.takes_beans_out
 }
 
-test "beans that are large enough only until they're dried lose a tenth of a gram" {
-  sieves = [(18, 200_000), (17, 115_000), (0, 35_000)]
-  expect dry_lot(sieves).quote.grade?.name == "A"
+// Exactly 90% of these are too large to pass through screen 17.
+const just_large_enough: List<(Int, Int)> = [(18, 200_000), (17, 115_000), (0, 35_000)]
 
-  // These are the same beans, dried from 12.9% with each weight rounded down.
-  expect dry_lot([(18, 197_954), (17, 113_823), (0, 34_642)]).quote.grade?.name == "B"
+test "a wet lot whose beans are just large enough is only dried" {
+  expect dry_lot(just_large_enough).quote.grade?.name == "A"
 
-  plan = plan_at(wet_lot(sieves, 1290), 0)
-  expect sieved_out(plan) == [0, 0, 100] and plan.quote.grade?.name == "A"
+  appraisal = wet_lot(just_large_enough, 1290, 50_000)
+  expect appraisal.advice == Advice { upgrade: 0, gain: 136_176 }
+
+  plan = plan_at(appraisal, 0)
+  expect plan.drying is some(Drying { moisture: 1200, lot_grams_lost: 512, cost: 51_536, .. })
+  expect plan.sample_milligrams_lost == 3_580 and plan.lot_grams_lost == 512
+  expect plan.remaining == sample_of([(18, 197_955), (17, 113_823), (0, 34_642)], [], 1200)
+
+  again = quote(compile(a_b), plan.remaining, 49_488)
+  expect again == plan.quote and again.grade?.name == "A" and again.payment == 1_187_712
+}
+
+test "beans that are just large enough aren't sieved at any moisture" {
+  for moisture in 1210..=2000 {
+    plan = plan_at(wet_lot(just_large_enough, moisture), 0)
+    expect sieved_out(plan) == [0, 0, 0] and not plan.takes_beans_out
+  }
+}
+
+test "a wet lot whose beans are a little too small is sieved" {
+  appraisal = wet_lot([(18, 200_000), (17, 115_000), (0, 35_100)], 1290)
+  expect appraisal.advice == Advice { upgrade: 0, gain: 1_658_490 }
+
+  plan = plan_at(appraisal, 0)
+  expect sieved_out(plan) == [0, 0, 100] and plan.quote.payment == 11_873_832
+  expect plan.sample_milligrams_lost == 3_681 and plan.lot_grams_lost == 5_257
 }
 
 // Returns the milligrams that A's plan takes from each of these.
