@@ -4,7 +4,8 @@ import ./src/compiler { compile }
 import ./src/dryers { Charge, Dryer }
 import ./src/meaning { are_read_from, rank_at }
 import ./src/plans {
-  Outcome, Plan, a_plan_adds_no_coffee, is_right_outcome, plan_for, what_is_left_is_gradable,
+  Outcome, Plan, a_plan_adds_no_coffee, is_right_outcome, plan_for, spares_large_beans,
+  what_is_left_is_gradable,
 }
 import ./src/quotes {
   LotGrams, Offer, Quote, is_offer_in, is_right_quote, is_right_refusal, offer_at, quote,
@@ -128,7 +129,7 @@ fn plan_upgrades(
   Appraisal { quote: unsorted, upgrades, advice }
 }
 
-// **Plans work, honest loss, no missed grade** and **advice pays.**
+// **Plans work, honest loss, no missed grade, no needless sieving** and **advice pays.**
 spec fn is_right_appraisal(
   appraisal: Appraisal,
   standard: Standard,
@@ -144,6 +145,7 @@ spec fn is_right_appraisal(
       upgrade.target.rank == rank
         and is_offer_in(upgrade.target, standard)
         and is_right_outcome(upgrade.outcome, standard, rank, sample, lot_grams, dryer)
+        and spares_large_beans(upgrade.outcome, sample, standard.grades[rank])
     })
     and is_best_advice(appraisal.advice, appraisal.upgrades, appraisal.quote.payment, sorting_cost)
 }

@@ -48,6 +48,7 @@ pub fn plan_for(
   require rank < standard.grades.size
 
   claim is_right_outcome(result, standard, rank, sample, lot_grams, dryer)
+  claim spares_large_beans(result, sample, standard.grades[rank])
 
   if dryer is some(station_dryer)
       and standard.grades[rank].moisture is some(range)
@@ -166,6 +167,16 @@ spec fn is_right_sorting(
     and accounts_for_everything(plan, sample, lot_grams)
     and is_sparing(plan.remaining, sample, grade, standard)
     and plan.takes_beans_out == not satisfies(sample, grade, standard.defects)
+}
+
+// **No needless sieving.** If the beans are large enough as they were brought, wet or not, none are
+// sieved out, and they aren't called too small.
+pub spec fn spares_large_beans(outcome: Outcome, sample: Sample, grade: Grade) -> Bool {
+  (any limit in grade.size_limits { not satisfies_size(sample.sieves, limit) }) or match outcome {
+    :planned(plan) => every out in plan.sieve_out { out.milligrams == 0 }
+    :beans_too_small => false
+    :too_dry | :too_wet => true
+  }
 }
 
 // **No missed grade.**
