@@ -1,13 +1,7 @@
 # Notes
 
 ## Open questions
-- **What if rounding up would take more than a screen holds?** A pan of 8.938 g that has to be emptied
-  can't give 9.0 g (rule 4), so the plan takes just what's there. With one decimal place, the station
-  would ask for too much, or leave beans behind (rule 3). So in that case alone it prints "sieve out
-  all 8.938 g from the pan", which needs no scale. Is that the wording that's wanted?
-- **Are beans "already large enough" before drying, or after?** After, here. Dried weights are rounded
-  down, so a wet sample that's right at a size limit can miss it by a milligram once it's dried. Its
-  plan then sieves out 0.1 g, since it wouldn't reach its grade otherwise (rule 3).
+None.
 
 ## Rules that must always hold
 1. **Every limit.** My lot gets a grade only if it meets every limit of that grade, and it gets the
@@ -33,8 +27,8 @@
 13. **Only water.** Drying takes out only water. I'm never promised more dry coffee than I brought.
 14. **Close rounding.** Rounding takes less than a tenth of a gram more from any screen, or from the
     pan, than the least sieving would.
-15. **No needless sieving.** If my beans are already large enough for a grade, after any drying, I'm
-    not told to sieve any out.
+15. **No needless sieving.** If my beans are large enough for a grade, wet or dried, I'm not told to
+    sieve any out.
 16. **Whole weight.** If I give my sample's whole weight, my lot is never graded on readings that miss
     it by more than 1%.
 
@@ -55,15 +49,16 @@
 - Of two plans with the same gain, the one for the better grade is advised.
 - Sorting doesn't change moisture, and nothing is ever wetted. A plan dries only if there's a dryer
   and the coffee is too wet for its grade. It dries first, to the wettest that the grade allows.
-- Drying from m% to d% multiplies weights by (100 − m) / (100 − d). Each screen, the pan and each pile
-  is rounded down to a milligram, and the lot to a gram. Counts of beans stay the same.
+- Drying from m% to d% multiplies weights by (100 − m) / (100 − d). The sound beans as a whole, and
+  each pile, are rounded down to a milligram, and the lot to a gram. Counts of beans stay the same.
+- Of the dried sound beans, each screen together with those above it holds the same share as when wet,
+  rounded up to a milligram. So a sample that was under a milligram short of a size limit may pass.
 - Drying costs the dryer's fee, plus its price for the weight that the lot loses by it, rounded up to
   a peso.
 - A sample can't be dried if that would leave no sound beans, or a defective bean under a milligram.
   The reason is then still that the coffee is too wet.
 - If both the moisture and the size of the beans rule a grade out, the moisture is the reason that's
-  given, unless a dryer can mend it. The size is then judged on the dried sample, where a screen whose
-  weight was rounded down to 0 holds no beans.
+  given, unless a dryer can mend it. The size is then judged on the dried sample.
 - A dryer's fee and its price are each from 0 to 1,000,000,000 pesos, even if the lot needs no drying.
   That's checked straight after the cost of sorting, which comes first.
 - A standard can ask for large beans, but can't set a largest size.

@@ -51,7 +51,8 @@ A plan dries only if the coffee is too wet for its grade, and only to the wettes
 allows. It then sorts the dried coffee, so what's to be sieved out is in dried weights. The losses
 include the water. A plan that takes no beans out doesn't bear the cost of sorting.
 
-Drying is taken to leave each bean on its screen. Real beans shrink a little as they dry.
+Drying is taken to leave each bean on its screen, so beans that are large enough while wet stay large
+enough. Real beans shrink a little as they dry.
 
 ## Writing a standard
 
@@ -161,6 +162,8 @@ These hold for every standard and every sample:
   the plan's grade or a better one, and the payment that was promised.
 - A plan dries exactly when there's a dryer and the coffee is too wet for its grade, and then to the
   wettest that the grade allows. The dried weights and the cost of drying are as NOTES.md says.
+- If the beans meet a grade's size limits as they're brought, wet or not, its plan sieves nothing out,
+  and they aren't called too small.
 - No plan wets the coffee, or promises more dry coffee than the lot had.
 - The water and the beans that a plan takes out, and what it leaves, add up to the sample. The lot's
   loss and what's paid for add up to the lot.
@@ -183,9 +186,6 @@ These are proved of sorting. If the coffee is dried first, they're about the dri
 
 The proofs stop at these points:
 
-- Beans that are large enough while wet can still be sieved. Dried weights are rounded down, so a
-  sample that's right at a size limit can just miss it. Its plan then sieves out 0.1 g and bears the
-  whole cost of sorting, which can turn the advice to "don't dry or sort".
 - The advice is the best of the listed plans, and not of every way to treat the lot. Other picking
   (see below), or sorting before drying, can gain more, even when no plan is advised.
 - What a standard's text means, and which lines are well formed, is written out in

@@ -5,7 +5,8 @@ import ./dryers { Dryer, Drying, is_right_drying }
 import ./picking { has_none_to_spare, pick }
 import ./quotes { LotGrams, Quote, is_right_quote, quote_checked_lot }
 import ./samples {
-  Sample, Sieve, SieveReading, is_picked_from, is_sieved_from, sound_weight, whole_weight,
+  Sample, Sieve, SieveReading, has_same_shares, held_weight, is_picked_from, is_sieved_from,
+  sound_weight, whole_weight,
 }
 import ./sieving { is_good_sieving, is_rounded_sieving, lacks_large_beans, sieve }
 import ./standards { Grade, Standard, is_gradable, satisfies, satisfies_moisture, satisfies_size }
@@ -54,6 +55,7 @@ pub fn plan_for(
       and standard.grades[rank].moisture is some(range)
       and sample.moisture > range.wettest {
     dried = sample.dried_to(range.wettest) else return :too_wet
+    proof large_beans_stay_large(dried, sample, standard.grades[rank])
     drying = station_dryer.drying(sample, dried, lot_grams)
     return plan_sorting(standard, rank, dried, lot_grams - drying.lot_grams_lost, drying)
   }
@@ -72,6 +74,7 @@ fn plan_sorting(
   require rank < standard.grades.size
 
   claim is_right_sorting(result, standard, rank, sample, lot_grams, drying)
+  claim spares_large_beans(result, sample, standard.grades[rank])
 
   grade = standard.grades[rank]
   if grade.is_too_dry(sample) { return :too_dry }

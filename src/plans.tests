@@ -81,9 +81,9 @@ test "a dryer changes nothing unless the coffee is too wet" {
   expect plan_for(three_grades(), 0, sample, 5, dryer) == plan_for(three_grades(), 0, sample, 5)
 }
 
-test "with a dryer, the size of the beans is judged on the dried sample" {
-  expect for_supremo([(17, each(0, 1)), (0, 9_000)], (0, 0), 1201) is :beans_too_small
-  expect for_supremo([(17, 2), (0, 9_000)], (0, 0), 1201) is :planned(_)
+test "drying doesn't round the last of the large beans away" {
+  expect for_supremo([(17, 0), (0, 9_000)], (0, 0), 1201) is :beans_too_small
+  expect for_supremo([(17, each(1, 2)), (0, 9_000)], (0, 0), 1201) is :planned(_)
 }
 
 test "a sample that can't be dried is too wet, even if its beans are too small as well" {

@@ -393,7 +393,7 @@ pub fn Sample.with_pile(take self, at: Size, take pile: Pile) -> Sample {
 
 // Returns what some coffee weighs once it's dried from one moisture to another, rounded down.
 pub fn dried_weight(weight: Int, from: Share, to: Share) -> Int {
-  require 0 <= weight <= 1_000_000_000 and to < from
+  require 0 <= weight <= max_readings * max_milligrams and to < from
 
   claim is_dried_weight(result, weight, from, to) and 0 <= result <= weight
 
@@ -417,12 +417,8 @@ pub fn Sample.dried_to(self, moisture: Share) -> Sample? {
       and whole_weight(dried) <= whole_weight(self)
   }
 
-  sieves = @sieves.map(sieve => Sieve {
-    screen: sieve.screen,
-    milligrams: dried_weight(sieve.milligrams, @moisture, moisture),
-  })
-
-  if sieves.all(sieve => sieve.milligrams == 0) { return none }
+  sound = dried_weight(@sound_milligrams(), @moisture, moisture)
+  if sound == 0 { return none }
 
   var piles = List<Pile>()
   for pile in @piles {
@@ -431,29 +427,84 @@ pub fn Sample.dried_to(self, moisture: Share) -> Sample? {
     piles.push(Pile { ..pile, milligrams })
   }
 
-  Sample { moisture, sieves, piles }
+  Sample { moisture, sieves: @sieves_scaled_to(sound), piles }
 }
 
-// Some screen keeps a milligram, and each pile keeps one for each of its beans.
+// Shares a lower weight of sound beans among the screens. Rounding each screen on its own could
+// lower the share of large beans, and so make them miss a limit that they met.
+fn Sample.sieves_scaled_to(self, milligrams: Int) -> List<Sieve> {
+  require 0 < milligrams <= @sound_milligrams()
+
+  claim is_sieved_from(result, @sieves) and sound_weight(result) == milligrams
+  claim has_same_shares(result, @sieves)
+
+  sound = @sound_milligrams()
+  var scaled = List<Sieve>(), held = 0, scaled_held = 0
+  for at, sieve in @sieves {
+    invariant held == sound_weight(@sieves[..at]) and scaled_held == sound_weight(scaled)
+    invariant is_sieved_from(scaled, @sieves[..at])
+    invariant is_same_share(scaled_held, milligrams, held, sound)
+    invariant every screen: Int {
+      is_same_share(
+        held_weight(scaled, screen),
+        milligrams,
+        held_weight(@sieves[..at], screen),
+        sound,
+      )
+    }
+
+    // A screen that holds these beans also holds all that came before them.
+    prove every screen: Int {
+      if screen <= sieve.screen {
+        held_weight(@sieves[..at], screen) == held and held_weight(scaled, screen) == scaled_held
+      }
+    }
+
+    held += sieve.milligrams
+    share = Int((i128(held) * milligrams + sound - 1) / sound)
+    scaled.push(Sieve { screen: sieve.screen, milligrams: share - scaled_held })
+    scaled_held = share
+  }
+
+  scaled
+}
+
+// Each screen, together with those above it, holds the same share of the sound beans as it did.
+pub spec fn has_same_shares(dried: [Sieve], wet: [Sieve]) -> Bool {
+  every screen: Int {
+    is_same_share(
+      held_weight(dried, screen),
+      sound_weight(dried),
+      held_weight(wet, screen),
+      sound_weight(wet),
+    )
+  }
+}
+
+// `part` is the least weight that's as large a share of `whole` as `wet_part` is of `wet_whole`.
+spec fn is_same_share(part: Int, whole: Int, wet_part: Int, wet_whole: Int) -> Bool {
+  (part - 1) * wet_whole < wet_part * whole <= part * wet_whole
+}
+
+// The sound beans keep a milligram, and each pile keeps one for each of its beans.
 pub spec fn can_be_dried(sample: Sample, moisture: Int) -> Bool {
   (before, after) = (10_000 - sample.moisture, 10_000 - moisture)
-  (any sieve in sample.sieves { sieve.milligrams * before >= after })
+  sound_weight(sample.sieves) * before >= after
     and every pile in sample.piles { pile.milligrams * before >= pile.count * after }
 }
 
-// The screens, the piles and their counts are the same, and each has lost just its water.
+// The screens, the piles and their counts are the same. The sound beans as a whole have lost just
+// their water, and so has each pile.
 pub spec fn is_dried_from(dried: Sample, wet: Sample) -> Bool {
-  dried.sieves.size == wet.sieves.size
+  is_sieved_from(dried.sieves, wet.sieves)
+    and is_dried_weight(
+      sound_weight(dried.sieves),
+      sound_weight(wet.sieves),
+      wet.moisture,
+      dried.moisture,
+    )
+    and has_same_shares(dried.sieves, wet.sieves)
     and dried.piles.size == wet.piles.size
-    and (every at, sieve in dried.sieves {
-      sieve.screen == wet.sieves[at].screen
-        and is_dried_weight(
-          sieve.milligrams,
-          wet.sieves[at].milligrams,
-          wet.moisture,
-          dried.moisture,
-        )
-    })
     and every at, pile in dried.piles {
       pile.name == wet.piles[at].name
         and pile.count == wet.piles[at].count

@@ -151,11 +151,11 @@ clean='/defect/d; /sieve 1[45]/d; s/sieve 17 .*/sieve 17 340000/; s/sieve 0 .*/s
 expect "$clean; s/moisture .*/moisture 1400/" 0 "500.000 kg of C at 18000 pays 9000000
 For A:
   dry to 12.00%, which takes out 11.364 kg of water and costs 84092
-  the sample loses 7.956 g, and the lot 11.364 kg
+  the sample loses 7.955 g, and the lot 11.364 kg
   488.636 kg of A at 24000 pays 11727264
 For B:
   dry to 13.00%, which takes out 5.748 kg of water and costs 67244
-  the sample loses 4.024 g, and the lot 5.748 kg
+  the sample loses 4.023 g, and the lot 5.748 kg
   494.252 kg of B at 22000 pays 10873544
 Advice: dry for A, and gain 2643172 pesos after the cost of drying"
 expect "$clean; s/moisture .*/moisture 900/" 0 "Advice: don't dry or sort"
@@ -179,6 +179,13 @@ expect "$(weighing 90 40 1100); /drying/d" 0 "sieve out all 0.040 g from the pan
 expect "$(weighing 300000 50000 1400)" 0 "For A:
   dry to 12.00%, which takes out 11.364 kg of water and costs 84092
   sieve out 16.3 g from the pan
-  the sample loses 24.256 g, and the lot 34.650 kg
+  the sample loses 24.255 g, and the lot 34.650 kg
   465.350 kg of A at 24000 pays 11168400
 Advice: dry and sort for A, and gain 934308 pesos after the cost of drying and sorting"
+
+# A wet lot whose beans are just large enough is only dried.
+expect "$(weighing 115000 35000 1290); s/weighed .*/sieve 18 200000/; s/lot .*/lot 50000/" 0 "For A:
+  dry to 12.00%, which takes out 0.512 kg of water and costs 51536
+  the sample loses 3.580 g, and the lot 0.512 kg
+  49.488 kg of A at 24000 pays 1187712
+Advice: dry for A, and gain 136176 pesos after the cost of drying"

@@ -158,6 +158,15 @@ pub fn Buyer.missing_screen(self, beans: Beans) -> Int? {
 // A dryer's fee for a lot, and its price for a kg of water.
 pub data Tariff { fee: Int, price: Int }
 
+fn Beans.held_by(self, screen: Int) -> Int {
+  @sieves.filter(sieve => sieve.0 >= screen).sum(sieve => sieve.1)
+}
+
+// The same share of this weight as a screen and those above it hold, rounded up.
+fn Beans.share_held_by(self, screen: Int, milligrams: Int) -> Int {
+  (@held_by(screen) * milligrams).ceil_div(@held_by(0))
+}
+
 // Returns the beans and the lot's grams as a grade's plan starts to sort them. They're as they came
 // unless they're too wet for the grade, and would still make a sample once they're dried.
 fn Buyer.dry(self, beans: Beans, lot_grams: Int, rank: Int) -> (Beans, Int) {
@@ -167,9 +176,13 @@ fn Buyer.dry(self, beans: Beans, lot_grams: Int, rank: Int) -> (Beans, Int) {
     if beans.moisture <= moisture { continue }
 
     (above, below) = (10_000 - beans.moisture, 10_000 - moisture)
-    sieves = beans.sieves.map(((screen, milligrams)) => (screen, milligrams * above / below))
+    sound = beans.held_by(0) * above / below
+    sieves = beans.sieves.map(((screen, _)) => {
+      (screen, beans.share_held_by(screen, sound) - beans.share_held_by(screen + 1, sound))
+    })
+
     piles = beans.piles.map(((count, milligrams)) => (count, milligrams * above / below))
-    if sieves.any(sieve => sieve.1 > 0) and piles.all(pile => pile.1 >= pile.0) {
+    if sound > 0 and piles.all(pile => pile.1 >= pile.0) {
       return (Beans { moisture, sieves, piles }, lot_grams * above / below)
     }
   }
@@ -284,6 +297,7 @@ pub fn compare(
     }
 
     expect sieved == buyer.sieve_in_tenths(dried, rank)
+    if buyer.is_large_enough(beans, rank) { expect sieved == dried }
 
     var picked = copy sieved
     for at, out in plan.pick_out {

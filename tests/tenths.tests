@@ -70,7 +70,7 @@ test "it's the dried amount that's rounded" {
   plan = plan_at(appraisal, 0)
   expect plan.drying is some(Drying { moisture: 1200, lot_grams_lost: 11_364, cost: 84_092, .. })
   expect sieved_out(plan) == [0, 16_300]
-  expect plan.sample_milligrams_lost == 24_256 and plan.lot_grams_lost == 34_650
+  expect plan.sample_milligrams_lost == 24_255 and plan.lot_grams_lost == 34_650
   expect plan.quote.payment == 11_168_400
 }
 

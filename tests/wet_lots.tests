@@ -86,16 +86,16 @@ test "a plan that only dries doesn't bear the cost of sorting" {
   (a, b) = (plan_at(appraisal, 0), plan_at(appraisal, 1))
   expect a.drying == Drying {
     moisture: 1200,
-    sample_milligrams_lost: 7_956,
+    sample_milligrams_lost: 7_955,
     lot_grams_lost: 11_364,
     cost: 84_092,
   }
 
   expect b.drying
-    == Drying { moisture: 1300, sample_milligrams_lost: 4_024, lot_grams_lost: 5_748, cost: 67_244 }
+    == Drying { moisture: 1300, sample_milligrams_lost: 4_023, lot_grams_lost: 5_748, cost: 67_244 }
   expect (a.sample_milligrams_lost, a.lot_grams_lost, a.quote.payment)
-    == (7_956, 11_364, 11_727_264)
-  expect (b.sample_milligrams_lost, b.lot_grams_lost, b.quote.payment) == (4_024, 5_748, 10_873_544)
+    == (7_955, 11_364, 11_727_264)
+  expect (b.sample_milligrams_lost, b.lot_grams_lost, b.quote.payment) == (4_023, 5_748, 10_873_544)
   expect not a.takes_beans_out and not b.takes_beans_out
 }
 
@@ -109,7 +109,13 @@ test "drying can make picking necessary" {
   expect appraisal.advice == Advice { upgrade: 0, gain: 2_488_108 }
 
   plan = plan_at(appraisal, 0)
-  expect plan.drying == plan_at(with_dryer(clean_lot(1400)), 0).drying
+  expect plan.drying == Drying {
+    moisture: 1200,
+    sample_milligrams_lost: 7_956,
+    lot_grams_lost: 11_364,
+    cost: 84_092,
+  }
+
   expect plan.takes_beans_out and plan.pick_out[0].count == 1
   expect plan.sample_milligrams_lost == 8_103 and plan.lot_grams_lost == 11_575
   expect plan.quote.payment == 11_722_200

@@ -8,6 +8,15 @@ proof fn every_bean_has_weight(left: Sample, sample: Sample) {
   claim left == sample or whole_weight(left) < whole_weight(sample)
 }
 
+// Shares are rounded up, so drying breaks no size limit.
+proof fn large_beans_stay_large(dried: Sample, wet: Sample, grade: Grade) {
+  require has_same_shares(dried.sieves, wet.sieves)
+
+  claim every limit in grade.size_limits {
+    if satisfies_size(wet.sieves, limit) { satisfies_size(dried.sieves, limit) }
+  }
+}
+
 // Drying leaves the lot no more dry coffee than it had, and sorting can only take some away.
 pub proof fn a_plan_adds_no_coffee(
   plan: Plan,
