@@ -68,6 +68,41 @@ test "lines that have run together aren't taken for a grade's name" {
   expect compile(lines.join(each("\r", " ", "; ", ""))) fails BadStandard { line: 1, .. }
 }
 
+const limit_in_name = "this grade's name has a limit in it, which needs a line of its own"
+
+test "a limit in a grade's line isn't taken for part of its name" {
+  limit = each("at least 90% on screen 17", "moisture 10% to 12%", "at most 8 defects")
+  below = each("", "at most 9 defects per 350 g\n")
+  source = "grade A {limit} pays 24000 per kg\n{below}grade B pays 20000 per kg"
+  expect compile(source) fails bad and bad == BadStandard { line: 1, message: limit_in_name }
+}
+
+test "a grade's name can have numbers, or the words of a limit" {
+  name = each(
+    "Arabica 100%",
+    "Low moisture",
+    "Excelso 15",
+    "at least",
+    "at most ten",
+    "Moisture 12",
+    "At least 90%",
+    "Flat most 8",
+    "at 8 least 9",
+    "Low-moisture 12",
+    "moisture No2",
+  )
+  expect compile("grade {name} pays 24000 per kg").grades[0].name == name
+}
+
+test "only the last grade can have no limits" {
+  first = "grade A pays 24000 per kg\n"
+  expect compile(first).grades.size == 1
+  expect compile("{first}grade B pays 20000 per kg\nmoisture 10% to 12%") fails BadStandard {
+    line: 2,
+    message: "no lot could get this grade, since 'A' above it has no limits",
+  }
+}
+
 // Returns the message for a line that comes after four good ones.
 fn mistake_in(line: Str) -> Text {
   start = "defect black counts 1/11 in primary\ngrade A pays 100 per kg\nmoisture 1% to 2%\n"
