@@ -6,7 +6,7 @@ import ./meaning {
 }
 import ./names { are_lookalikes }
 import ./standards {
-  DefectLimit, Grade, MoistureRange, PesosPerKg, SizeLimit, Standard, prices_never_rise,
+  DefectLimit, Grade, MoistureRange, PesosPerKg, SizeLimit, Standard, limits_all_but_the_last, prices_never_rise,
 }
 import ./statements { Mistake, Statement, read_statement }
 import ./wording { says }
@@ -17,6 +17,7 @@ pub data BadStandard { line: Int, message: Text }
 // What the lines so far have declared.
 type Draft { defects: Table, grades: List<Grade> }
   claim prices_never_rise(@grades)
+  claim limits_all_but_the_last(@grades)
 
 // Compiles a standard from its UTF-8 text. Any bytes are safe to pass.
 export fn compile(source: [u8]) -> Standard fails BadStandard {

@@ -115,9 +115,10 @@ pub spec fn may_follow(statement: Statement, above: [Statement]) -> Bool {
   match statement {
     :blank => true
     :defect(name, kind) => may_declare(name, kind, above)
-    :grade(name, price) => every earlier in above {
-      if earlier is :grade(other, other_price) { name != other and price <= other_price }
-    }
+    :grade(name, price) => (grades_in(above) == 0 or limits_last_grade(above))
+      and every earlier in above {
+        if earlier is :grade(other, other_price) { name != other and price <= other_price }
+      }
     :moisture(_) => grades_in(above) > 0 and every at, earlier in above {
       if earlier is :moisture(_) { rank_at(above, at) != grades_in(above) - 1 }
     }
@@ -128,6 +129,12 @@ pub spec fn may_follow(statement: Statement, above: [Statement]) -> Bool {
       } else {
         true
       }
+  }
+}
+
+pub spec fn limits_last_grade(statements: [Statement]) -> Bool {
+  any at, statement in statements {
+    is_limit(statement) and rank_at(statements, at) == grades_in(statements) - 1
   }
 }
 

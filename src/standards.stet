@@ -35,6 +35,7 @@ pub type Standard {
 }
   claim prices_never_rise(@grades)
   claim limits_every_group(@grades, @defects)
+  claim limits_all_but_the_last(@grades)
 
 // **Best price.**
 pub spec fn prices_never_rise(grades: [Grade]) -> Bool {
@@ -54,9 +55,18 @@ pub spec fn limits_every_group(grades: [Grade], defects: Table) -> Bool {
   }
 }
 
+// **No hidden grade.**
+pub spec fn limits_all_but_the_last(grades: [Grade]) -> Bool {
+  every rank in 0..grades.size - 1 {
+    grade = grades[rank]
+    grade.moisture is not none or grade.size_limits.size > 0 or grade.defect_limits.size > 0
+  }
+}
+
 pub fn Standard.new(take defects: Table, take grades: List<Grade>) -> Standard {
   proved require prices_never_rise(grades)
   proved require limits_every_group(grades, defects)
+  proved require limits_all_but_the_last(grades)
 
   Standard { defects, grades }
 }

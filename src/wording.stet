@@ -35,6 +35,7 @@ pub spec fn words_say(words: [[u8]], statement: Statement) -> Bool {
     :grade(name, price) => words is ["grade", _, .., "pays", pesos, "per", "kg"]
       and name == words[1..words.size - 4].join(" ")
       and not name.contains(" per kg")  // A line states only one price.
+      and not mentions_a_limit(words[1..words.size - 4])
       and whole_in(pesos) == price
     :moisture(range) => words is ["moisture", driest, "to", wettest]
       and says_share(driest, range.driest)
@@ -42,6 +43,20 @@ pub spec fn words_say(words: [[u8]], statement: Statement) -> Bool {
     :size_limit(limit) => limit.screen > 0 and says_size_limit(words, limit)
     :defect_limit(limit) => says_defect_limit(words, limit)
   }
+}
+
+// **As written.** A buyer would read some of these words as a limit.
+pub spec fn mentions_a_limit(words: [[u8]]) -> Bool {
+  any at, word in words {
+    (word == "moisture" and has_number_at(words, at + 1))
+      or (word == "at"
+        and has_number_at(words, at + 2)
+        and (words[at + 1] == "least" or words[at + 1] == "most"))
+  }
+}
+
+spec fn has_number_at(words: [[u8]], at: Int) -> Bool {
+  words.get(at) is some(word) and word.first() is some(first) and '0' <= first <= '9'
 }
 
 spec fn says_size_limit(words: [[u8]], limit: SizeLimit) -> Bool {

@@ -143,3 +143,19 @@ test "a standard is refused until a limit names each of its groups" (seed: u64) 
 
   expect compile(buyer.source()).grades.size == buyer.grades.size
 }
+
+test "a standard is refused if any of its limits is moved into its grade's line" (seed: u64) {
+  var rng = random.new(seed)
+  lines = draw_buyer(edit rng).source().lines().map(line => "{line}")
+  for at, limit in lines {
+    if not limit.starts_with("  ") { continue }
+
+    grade = lines[..at].find_last_where(line => line.starts_with("grade")) else panic("no grade")
+    for word in ["Tipo", "pays"] {
+      var moved = copy lines
+      moved[grade] = lines[grade].replace(word, "{limit} {word}")
+      _ = moved.remove(at)
+      expect compile(moved.join("\n")) fails bad and bad.line == grade + 1
+    }
+  }
+}
