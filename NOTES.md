@@ -31,6 +31,7 @@ None.
     sieve any out.
 16. **Whole weight.** If I give my sample's whole weight, my lot is never graded on readings that miss
     it by more than 1%.
+17. **No hidden grade.** Every grade in an accepted standard has a limit, apart from the last.
 
 ## Other rules
 - Only the sound beans are sieved, so a size limit is a share of their weight.
@@ -69,6 +70,10 @@ None.
 - A group that no limit names is the reason that's given only if the standard has no other mistake.
 - A standard's lines end in LF or CR LF. It's refused if there's another sort of line break inside a
   line, even in a comment, or if a grade's name goes on past a `per kg`.
+- A grade's name can't have the whole words `at least`, `at most` or `moisture`, in that spelling,
+  before a word that starts with a digit from 0 to 9.
+- A grade's line is refused if the grade above it has no limits. Any limit will do, even one that
+  every lot meets, such as `moisture 0% to 100%`.
 - A limit on all defects, or on a group, also counts the kinds that are declared below it.
 - A sample is refused if it names a defect that the standard doesn't, even with a count of 0. Names
   have to match exactly. A defect that the sample leaves out wasn't found.

@@ -73,7 +73,9 @@ grade Corriente pays 20000 per kg
 ```
 
 - Grades go from best to worst, and none may pay more than the one above it. A grade's limits are the
-  lines below it. A sample that's exactly at a limit meets it.
+  lines below it. A sample that's exactly at a limit meets it. Only the last grade can have no limits.
+- A limit needs a line of its own. A grade's name is refused if it has the words `at least`, `at most`
+  or `moisture`, and the next word starts with a digit.
 - `on screen 17` is the sound beans that are too large to pass through that screen, and
   `under screen 14` is those that pass through, each as a share of the sound beans' weight.
 - A limit on defects counts full defects: all of them, or those of one group or kind that's declared
@@ -143,6 +145,8 @@ These hold for every standard and every sample:
   is well formed and fits the lines above it. If a line doesn't, the refusal gives the number of the
   first such line. If the only fault is a group that no limit names, it gives the first line that
   puts a kind in such a group.
+- Every grade but the last has a limit, and no grade's name has `at least`, `at most` or `moisture`
+  before a word that starts with a digit.
 - Readings are accepted exactly when they meet the rules in NOTES.md, and the sample is then just
   what was read. A refusal names a fault that they really have.
 - If a whole weight is given, good readings are accepted exactly when their total is within 1% of it,

@@ -2,11 +2,12 @@
 import ./defects { Kind, Table, max_denominator }
 import ./meaning {
   are_good_lines, are_in_order, are_read_from, has_limit, has_limit_on, has_unused_group,
-  is_as_written, joins_unused_group, may_follow, names_a_grade,
+  is_as_written, joins_unused_group, last_grade_has_its_limits, may_follow, names_a_grade,
 }
 import ./names { are_lookalikes }
 import ./standards {
-  DefectLimit, Grade, MoistureRange, PesosPerKg, SizeLimit, Standard, limits_all_but_the_last, prices_never_rise,
+  DefectLimit, Grade, MoistureRange, PesosPerKg, SizeLimit, Standard, limits_all_but_the_last,
+  prices_never_rise,
 }
 import ./statements { Mistake, Statement, read_statement }
 import ./wording { says }
@@ -148,6 +149,14 @@ fn Draft.has_group_like(self, group: Str) -> Bool {
 }
 
 fn Draft.add_grade(edit self, name: Str, price: PesosPerKg) fails Mistake {
+  claim every above: [Statement] {
+    if is_as_written(old @defects, old @grades, above) {
+      succeeds == may_follow(:grade(name, price), above)
+    }
+  } by {
+    last_grade_has_its_limits(old @defects, old @grades, above)
+  }
+
   if @grades.any(grade => grade.name == name) {
     fail Mistake { message: "there's already a grade named '{name}'" }
   }
@@ -155,6 +164,12 @@ fn Draft.add_grade(edit self, name: Str, price: PesosPerKg) fails Mistake {
   // A lot gets the first grade that it meets, so it would be paid less for being better.
   if @grades.last() is some(above) and price > above.price {
     fail Mistake { message: "grades go from best to worst, but this pays more than '{above.name}'" }
+  }
+
+  if @grades.last() is some(above) and not above.has_limits() {
+    fail Mistake {
+      message: "no lot could get this grade, since '{above.name}' above it has no limits",
+    }
   }
 
   @grades.push(Grade { name, price })

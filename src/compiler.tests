@@ -50,7 +50,8 @@ test "a file from a Windows editor is accepted" {
 
 test "a line break that hides nothing is accepted" {
   ending = each("\r\r\n", "\n\r", "\n\u{c}\n")
-  expect compile("grade A pays 5 per kg # Best{ending}grade B pays 4 per kg\r").grades.size == 2
+  best = "grade A pays 5 per kg # Best{ending}moisture 1% to 2%{ending}"
+  expect compile("{best}grade B pays 4 per kg\r").grades.size == 2
 }
 
 test "a limit can't be lost in a comment that ends in some other line break" {

@@ -138,6 +138,17 @@ pub spec fn limits_last_grade(statements: [Statement]) -> Bool {
   }
 }
 
+pub proof fn last_grade_has_its_limits(defects: Table, grades: [Grade], statements: [Statement]) {
+  claim if is_as_written(defects, grades, statements) and grades.last() is some(last) {
+    last.has_limits() == limits_last_grade(statements)
+  }
+
+  last = grades.last() else return
+  prove if last.moisture is some(range) { has_limit(last, :moisture(range)) }
+  prove if last.size_limits.first() is some(limit) { has_limit(last, :size_limit(limit)) }
+  prove if last.defect_limits.first() is some(limit) { has_limit(last, :defect_limit(limit)) }
+}
+
 // A name stands for one kind or one group, and the kinds have a common denominator that's allowed.
 pub spec fn may_declare(name: Str, kind: Kind, above: [Statement]) -> Bool {
   not declares_kind(above, name)

@@ -118,6 +118,10 @@ fn Grade.admits(self, sample: Sample, defects: Table) -> Bool {
     and @defect_limits.all(limit => limit.excess_parts(sample, defects) == 0)
 }
 
+pub fn Grade.has_limits(self) -> Bool {
+  @moisture is not none or not @size_limits.is_empty() or not @defect_limits.is_empty()
+}
+
 pub fn Grade.is_too_dry(self, sample: Sample) -> Bool {
   @moisture is some(range) and sample.moisture < range.driest
 }

@@ -5,7 +5,7 @@ import ./samples { Screen, Share, whole_share }
 import ./standards {
   BasisGrams, DefectLimit, MoistureRange, PesosPerKg, SizeLimit, max_basis_grams, max_price,
 }
-import ./wording { says, words_say }
+import ./wording { mentions_a_limit, says, words_say }
 
 // What one line says. A blank one may have a comment.
 pub type Statement =
@@ -54,7 +54,7 @@ fn read_words(words: [Str]) -> Statement fails Mistake {
       :defect(name, Kind { worth: read_fraction(worth), group })
     }
     ["grade", _, .., "pays", price, "per", "kg"] => {
-      grade(words[1..words.size - 4].join(" "), read_price(price))
+      grade(words[1..words.size - 4], read_price(price))
     }
     ["moisture", driest, "to", wettest] => moisture(read_share(driest), read_share(wettest))
     ["at", "least", share, "on", "screen", screen] => size_limit(screen, read_share(share))
@@ -79,13 +79,29 @@ table usage(first_word: Str) -> Str {
   else       => "'defect', 'grade', 'moisture', 'at least' or 'at most'"
 }
 
-fn grade(take name: Text, price: PesosPerKg) -> Statement fails Mistake {
+fn grade(words: [Str], price: PesosPerKg) -> Statement fails Mistake {
   // A name can be any words, so it would swallow the limits of lines that have run together.
+  name = words.join(" ")
   if name.contains(" per kg") {
     fail Mistake { message: "each grade needs a line of its own" }
   }
 
+  if has_limit_in(words) {
+    fail Mistake { message: "this grade's name has a limit in it, which needs a line of its own" }
+  }
+
   :grade(name, price)
+}
+
+fn has_limit_in(words: [Str]) -> Bool {
+  claim result == mentions_a_limit(words)
+
+  for at, word in words {
+    is_number = word.bytes.first() is some(first) and first.is_digit()
+    if is_number and words[..at] is [.., "moisture"] | [.., "at", "least" | "most"] { return true }
+  }
+
+  false
 }
 
 fn moisture(driest: Share, wettest: Share) -> Statement fails Mistake {

@@ -35,7 +35,7 @@ fn draw_limit(edit rng: Rng, flaws: [Flaw]) -> Limit {
   }
 }
 
-// The standard may have a group that no limit names.
+// The standard may have a group that no limit names, or a grade with no limits above another.
 fn draw_careless_buyer(edit rng: Rng) -> Buyer {
   flaws = List.filled_by(rng.below(8), at => Flaw {
     name: "daño{at}",
@@ -60,8 +60,14 @@ fn draw_careless_buyer(edit rng: Rng) -> Buyer {
 
 fn draw_buyer(edit rng: Rng) -> Buyer {
   var buyer = draw_careless_buyer(edit rng)
+  while buyer.catch_all() is some(rank) { add_limit_to(rank, edit buyer, edit rng) }
   while buyer.unused_group() is some((_, group)) { add_limit_on(group, edit buyer, edit rng) }
   buyer
+}
+
+fn add_limit_to(rank: Size, edit buyer: Buyer, edit rng: Rng) {
+  limit = draw_limit(edit rng, buyer.flaws)
+  buyer.grades[rank].limits.push(limit)
 }
 
 fn add_limit_on(group: Str, edit buyer: Buyer, edit rng: Rng) {
@@ -132,9 +138,19 @@ test "a sample that lacks some readings is refused just when the model needs one
   }
 }
 
-test "a standard is refused until a limit names each of its groups" (seed: u64) {
+test "a standard is refused until each group, and each grade but the last, has a limit" (
+  seed: u64,
+) {
   var rng = random.new(seed)
   var buyer = draw_careless_buyer(edit rng)
+  while buyer.catch_all() is some(rank) {
+    source = buyer.source()
+    expect compile(source) fails bad
+      and source.lines()[bad.line - 1].starts_with("grade Tipo {rank + 1} ")
+      and bad.message == "no lot could get this grade, since 'Tipo {rank}' above it has no limits"
+    add_limit_to(rank, edit buyer, edit rng)
+  }
+
   while buyer.unused_group() is some((line, group)) {
     refusal = BadStandard { line, message: "no limit names the group '{group}'" }
     expect compile(buyer.source()) fails bad and bad == refusal

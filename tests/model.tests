@@ -79,6 +79,11 @@ pub fn Buyer.unused_group(self) -> (Int, Text)? {
   none
 }
 
+// The first grade that has no limits, though there's another below it.
+pub fn Buyer.catch_all(self) -> Size? {
+  @grades[..@grades.size - 1].find_where(grade => grade.limits.is_empty())
+}
+
 pub fn Beans.weight(self) -> Int { @sieves.sum(sieve => sieve.1) + @piles.sum(pile => pile.1) }
 
 // What this many of a pile's beans weigh, rounded down.
