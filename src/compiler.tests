@@ -182,6 +182,38 @@ test "a kind can't slip out of its group by a name that only looks the same" {
   }
 }
 
+fn starting_with(first: Str, second: Str) -> Text {
+  """
+    defect {first}
+    defect {second}
+    grade A pays 24000 per kg
+      at most 0 black defects per 350 g
+    grade B pays 20000 per kg
+    """
+}
+
+fn refusal_of(first: Str, second: Str) -> (Int, Text) {
+  _ = compile(starting_with(first, second)) catch bad { return (bad.line, bad.message) }
+  (0, "accepted")
+}
+
+// A kind can't look like another kind, or like a group.
+test refusal_of {
+  "black counts 1", "Black counts 1"          => (2, "'Black' looks like a defect above, but isn't typed the same way")
+  "black counts 1", "sour counts 1 in Black"  => (2, "'Black' looks like a defect above, but isn't typed the same way")
+  "sour counts 1 in black", "Black counts 1"  => (2, "'Black' looks like a group above, but isn't typed the same way")
+  "dañado counts 1", "dan\u{303}ado counts 1" => (2, "'dan\u{303}ado' looks like a defect above, but isn't typed the same way")
+  "black counts 1 in Black", "sour counts 1"  => (1, "'Black' looks like its defect, but isn't typed the same way")
+  "black counts 1", "bláck counts 1"          => (0, "accepted")
+}
+
+test "grades' names can look like any others, and a sample's names have to match exactly" {
+  source = starting_with("black counts 1", "sour counts 1")
+  standard = compile(source.replace("grade A", "grade Black").replace("grade B ", "grade BLACK "))
+  sample = sample_of([(17, 348_000)], [("Black", 9, 1_200)])
+  expect quote(standard, sample, 500_000) fails :unknown_defect("Black")
+}
+
 test "two groups can differ by just an accent" {
   limit = "\nat most 1 primáry defect per 9 g"
   expect compile(with_sour_in("primáry") + limit).defects.has_group("primáry")
