@@ -154,7 +154,9 @@ pub spec fn may_declare(name: Str, kind: Kind, above: [Statement]) -> Bool {
   not declares_kind(above, name)
     and not declares_group(above, name)
     and not (kind.group is some(group) and (group == name or declares_kind(above, group)))
-    and not (kind.group is some(group) and declares_lookalike(above, group))
+    and not declares_lookalike(above, name)
+    and not (kind.group is some(group)
+      and (are_lookalikes(group, name) or declares_lookalike(above, group)))
     and any common: Denominator {
       common % kind.worth.denominator == 0 and is_common_denominator(common, above)
     }
@@ -174,9 +176,11 @@ pub spec fn declares_group(statements: [Statement], name: Str) -> Bool {
   any statement in statements { statement is :defect(_, kind) and kind.group == name }
 }
 
-// **As written.** What a buyer would read as one group is never two.
-pub spec fn declares_lookalike(statements: [Statement], group: Str) -> Bool {
+// **As written.** What a buyer would read as one name is never two.
+pub spec fn declares_lookalike(statements: [Statement], name: Str) -> Bool {
   any statement in statements {
-    statement is :defect(_, kind) and kind.group is some(other) and are_lookalikes(group, other)
+    statement is :defect(declared, kind)
+      and (are_lookalikes(name, declared)
+        or (kind.group is some(group) and are_lookalikes(name, group)))
   }
 }

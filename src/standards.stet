@@ -1,5 +1,6 @@
 // A buyer's standard once it's compiled, and the rule that gives a sample its grade.
 import ./defects { Fraction, Scope, Table }
+import ./names { are_lookalikes }
 import ./samples {
   Sample, Screen, Share, Sieve, held_weight, pan, sound_weight, whole_share, whole_weight,
 }
@@ -36,6 +37,7 @@ pub type Standard {
   claim prices_never_rise(@grades)
   claim limits_every_group(@grades, @defects)
   claim limits_all_but_the_last(@grades)
+  claim has_no_lookalikes(@defects)
 
 // **Best price.**
 pub spec fn prices_never_rise(grades: [Grade]) -> Bool {
@@ -63,10 +65,24 @@ pub spec fn limits_all_but_the_last(grades: [Grade]) -> Bool {
   }
 }
 
+// **As written.** No defect can escape a limit by a name that only looks like the limit's.
+pub spec fn has_no_lookalikes(defects: Table) -> Bool {
+  every one: Text {
+    every other: Text {
+      if is_name_in(one, defects) and is_name_in(other, defects) { not are_lookalikes(one, other) }
+    }
+  }
+}
+
+pub spec fn is_name_in(name: Str, defects: Table) -> Bool {
+  defects.kinds.has(name) or any _, kind in defects.kinds { kind.group == name }
+}
+
 pub fn Standard.new(take defects: Table, take grades: List<Grade>) -> Standard {
   proved require prices_never_rise(grades)
   proved require limits_every_group(grades, defects)
   proved require limits_all_but_the_last(grades)
+  proved require has_no_lookalikes(defects)
 
   Standard { defects, grades }
 }
