@@ -65,8 +65,9 @@ None.
 - A standard can ask for large beans, but can't set a largest size.
 - A standard needs a grade. It can't repeat the name of a grade or a defect, give a defect and a
   group the same name, or give a grade two moisture ranges, or one with the wetter end first.
-- A standard can't have two groups whose names differ only in case, in how an accent was typed, or
-  in characters that don't show.
+- A standard can't have two kinds, two groups, or a kind and a group, whose names differ only in case,
+  in how an accent was typed, or in characters that don't show. It's refused at the line that brings
+  in the second name. Grades' names aren't compared in this way.
 - A group that no limit names is the reason that's given only if the standard has no other mistake.
 - A standard's lines end in LF or CR LF. It's refused if there's another sort of line break inside a
   line, even in a comment, or if a grade's name goes on past a `per kg`.

@@ -82,6 +82,7 @@ grade Corriente pays 20000 per kg
   above. It scales with the sample's whole weight, so 8 per 350 g allows 4 in 175 g.
 - Each group has to be named by a limit, in any grade, so that a misspelled one is refused. A limit on
   all defects, or on one of the group's kinds, doesn't name it. A mere label belongs in a comment.
+- No two names of kinds or groups may look alike, as `black` and `Black` do.
 - Nothing can notice a kind that's left out of its group, or put in the wrong one of two real groups.
 - A number of defects can be written as `8`, `2.5` or `10/3`. Decimals have at most two places, and
   prices and grams are whole numbers. A flaw that the buyer ignores `counts 0`.
@@ -147,6 +148,7 @@ These hold for every standard and every sample:
   puts a kind in such a group.
 - Every grade but the last has a limit, and no grade's name has `at least`, `at most` or `moisture`
   before a word that starts with a digit.
+- No two names of kinds or groups look alike. Which names do is only tested.
 - Readings are accepted exactly when they meet the rules in NOTES.md, and the sample is then just
   what was read. A refusal names a fault that they really have.
 - If a whole weight is given, good readings are accepted exactly when their total is within 1% of it,
@@ -203,7 +205,7 @@ The proofs stop at these points:
 - That a standard means what this page says, against a separate model on standards of many shapes.
 - That the largest price, screen, weight and fraction that a standard can have are those in NOTES.md.
   The claims take them from the code's types.
-- Which names of groups look alike. The claims share that comparison with the code.
+- Which names look alike. The claims share that comparison with the code.
 - The words of each message, and so which mistake a refused line is said to have.
 - The order of the other reasons to refuse a lot, and so that a missing pan comes last.
 - That a dryer leaves a plan exactly as it was if the coffee isn't too wet for its grade.

@@ -1,13 +1,14 @@
 // Compiles the text of a buyer's standard. README.md describes the language.
-import ./defects { Kind, Table, max_denominator }
+import ./defects { Kind, Table, is_name_in, max_denominator }
 import ./meaning {
-  are_good_lines, are_in_order, are_read_from, has_limit, has_limit_on, has_unused_group,
-  is_as_written, joins_unused_group, last_grade_has_its_limits, may_follow, names_a_grade,
+  are_good_lines, are_in_order, are_read_from, declares_lookalike, every_group_is_limited,
+  has_limit, has_limit_on, has_unused_group, has_written_defects, may_declare, is_as_written,
+  joins_unused_group, last_grade_has_its_limits, may_follow, names_a_grade,
 }
-import ./names { are_lookalikes }
+import ./names { Names, are_lookalikes }
 import ./standards {
-  DefectLimit, Grade, MoistureRange, PesosPerKg, SizeLimit, Standard, limits_all_but_the_last,
-  prices_never_rise,
+  DefectLimit, Grade, MoistureRange, PesosPerKg, SizeLimit, Standard, has_no_lookalikes,
+  limits_all_but_the_last, prices_never_rise,
 }
 import ./statements { Mistake, Statement, read_statement }
 import ./wording { says }
@@ -16,9 +17,11 @@ import ./wording { says }
 pub data BadStandard { line: Int, message: Text }
 
 // What the lines so far have declared.
-type Draft { defects: Table, grades: List<Grade> }
+type Draft { defects: Table, names: Names, grades: List<Grade> }
   claim prices_never_rise(@grades)
   claim limits_all_but_the_last(@grades)
+  claim has_no_lookalikes(@defects)
+  claim every name: Text { @names.has(name) == is_name_in(name, @defects) }
 
 // Compiles a standard from its UTF-8 text. Any bytes are safe to pass.
 export fn compile(source: [u8]) -> Standard fails BadStandard {
@@ -52,7 +55,7 @@ export fn compile(source: [u8]) -> Standard fails BadStandard {
   }
 
   lines = source.split('\n').list()
-  var draft = Draft { defects: Table(), grades: [] }
+  var draft = Draft { defects: Table(), names: Names(), grades: [] }
   var above = List<Statement>()
   for index, line in lines {
     invariant are_read_from(above, lines[..index])
@@ -78,6 +81,7 @@ export fn compile(source: [u8]) -> Standard fails BadStandard {
   }
 
   check_groups(above)
+  proof every_group_is_limited(draft.defects, draft.grades, above)
   Standard(draft.defects, draft.grades)
 }
 
@@ -124,28 +128,53 @@ fn Draft.add(edit self, statement: Statement) fails Mistake {
   }
 }
 
-fn Draft.add_kind(edit self, name: Str, take kind: Kind) fails Mistake {
+fn Draft.add_kind(edit self, name: Str, kind: Kind) fails Mistake {
+  claim every above: [Statement] {
+    if has_written_defects(old @defects, above) { succeeds == may_declare(name, kind, above) }
+  }
+
   if @is_declared(name) { fail Mistake { message: "'{name}' is already declared" } }
   if kind.group is some(group) and (group == name or @defects.kinds.has(group)) {
     fail Mistake { message: "'{group}' is a defect, so it can't be a group" }
   }
 
-  // A limit on one of the two groups wouldn't count the other's kinds.
-  if kind.group is some(group) and @has_group_like(group) {
-    fail Mistake { message: "'{group}' looks like a group above, but isn't typed the same way" }
+  if kind.group is some(group) {
+    @check_look(group)
+    if are_lookalikes(group, name) {
+      fail Mistake { message: "'{group}' looks like its defect, but isn't typed the same way" }
+    }
   }
 
+  @check_look(name)
   if not @defects.add(name, kind) {
     fail Mistake { message: "the defects' common denominator is over {max_denominator}" }
   }
+
+  @names.add(name)
+  if kind.group is some(group) { @names.add(group) }
 }
 
 fn Draft.is_declared(self, name: Str) -> Bool {
   @defects.kinds.has(name) or @defects.has_group(name)
 }
 
-fn Draft.has_group_like(self, group: Str) -> Bool {
-  @defects.kinds.any((_, kind) => kind.group is some(other) and are_lookalikes(group, other))
+// A limit on one of two names that look alike wouldn't count the other's defects.
+fn Draft.check_look(self, name: Str) fails Mistake {
+  claim every above: [Statement] {
+    if has_written_defects(@defects, above) { fails == declares_lookalike(above, name) }
+  } by {
+    prove every statement in above {
+      if statement is :defect(declared, kind) {
+        is_name_in(declared, @defects)
+          and if kind.group is some(group) { is_name_in(group, @defects) } else { true }
+      }
+    }
+  }
+
+  if @names.lookalike_of(name) is some(other) {
+    what = if @defects.kinds.has(other) { "defect" } else { "group" }
+    fail Mistake { message: "'{name}' looks like a {what} above, but isn't typed the same way" }
+  }
 }
 
 fn Draft.add_grade(edit self, name: Str, price: PesosPerKg) fails Mistake {

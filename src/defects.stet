@@ -37,6 +37,11 @@ pub spec fn can_count(parts: Int, kinds: Map<Text, Kind>) -> Bool {
   every _, kind in kinds { parts % kind.worth.denominator == 0 }
 }
 
+// A kind or a group has this name.
+pub spec fn is_name_in(name: Str, defects: Table) -> Bool {
+  defects.kinds.has(name) or any _, kind in defects.kinds { kind.group == name }
+}
+
 pub fn Table.new() -> Table { Table { kinds: Map(), parts_per_defect: 1 } }
 
 // Returns false, and changes nothing, if the fractions' common denominator would be too large.
@@ -46,6 +51,13 @@ pub fn Table.add(edit self, name: Str, take kind: Kind) -> Bool {
   claim if result { @kinds.get(name) == old kind } else { identical(self, old self) }
   claim every other: Text {
     other == name or @kinds.get(other) == (old @kinds).get(other)
+  }
+
+  claim if result {
+    every other: Text {
+      is_name_in(other, self)
+        == (is_name_in(other, old self) or other == name or old kind.group == other)
+    }
   }
 
   // The parts are as few as they can be, so a kind is refused only if no table could count it.

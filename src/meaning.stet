@@ -1,7 +1,7 @@
 // What a standard's statements mean together. The claims use this, and the code doesn't.
 import ./defects { Denominator, Kind, Table }
 import ./names { are_lookalikes }
-import ./standards { Grade }
+import ./standards { Grade, limits_every_group }
 import ./statements { Statement }
 import ./wording { says }
 
@@ -98,6 +98,17 @@ pub spec fn joins_unused_group(statements: [Statement], at: Int) -> Bool {
   statements.get(at) is some(:defect(_, kind))
     and kind.group is some(group)
     and not has_limit_on(statements, group)
+}
+
+pub proof fn every_group_is_limited(defects: Table, grades: [Grade], statements: [Statement]) {
+  require is_as_written(defects, grades, statements)
+  require every at in 0..statements.size { not joins_unused_group(statements, at) }
+
+  claim limits_every_group(grades, defects)
+
+  prove every _, kind in defects.kinds {
+    if kind.group is some(group) { has_limit_on(statements, group) }
+  }
 }
 
 pub spec fn has_limit_on(statements: [Statement], name: Str) -> Bool {

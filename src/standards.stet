@@ -1,5 +1,5 @@
 // A buyer's standard once it's compiled, and the rule that gives a sample its grade.
-import ./defects { Fraction, Scope, Table }
+import ./defects { Fraction, Scope, Table, is_name_in }
 import ./names { are_lookalikes }
 import ./samples {
   Sample, Screen, Share, Sieve, held_weight, pan, sound_weight, whole_share, whole_weight,
@@ -67,15 +67,12 @@ pub spec fn limits_all_but_the_last(grades: [Grade]) -> Bool {
 
 // **As written.** No defect can escape a limit by a name that only looks like the limit's.
 pub spec fn has_no_lookalikes(defects: Table) -> Bool {
+  opaque
   every one: Text {
     every other: Text {
       if is_name_in(one, defects) and is_name_in(other, defects) { not are_lookalikes(one, other) }
     }
   }
-}
-
-pub spec fn is_name_in(name: Str, defects: Table) -> Bool {
-  defects.kinds.has(name) or any _, kind in defects.kinds { kind.group == name }
 }
 
 pub fn Standard.new(take defects: Table, take grades: List<Grade>) -> Standard {
