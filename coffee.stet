@@ -4,13 +4,13 @@ import ./src/compiler { compile }
 import ./src/dryers { Charge, Dryer }
 import ./src/meaning { are_read_from, rank_at }
 import ./src/plans {
-  Outcome, Plan, a_plan_adds_no_coffee, is_right_outcome, plan_for, spares_large_beans,
+  Outcome, Plan, a_plan_adds_no_coffee, are_alike, is_right_outcome, plan_for, spares_large_beans,
   what_is_left_is_gradable,
 }
 import ./src/quotes {
   LotGrams, Offer, Quote, is_offer_in, is_right_quote, is_right_refusal, offer_at, quote,
 }
-import ./src/samples { Sample, whole_weight }
+import ./src/samples { Sample, is_reordering, whole_weight }
 import ./src/standards {
   DefectLimit, Refusal, Standard, is_gradable, satisfies_defects, satisfies_size,
 }
@@ -256,6 +256,35 @@ pub proof fn coming_back_dried_is_as_promised(
   dryer = Dryer { fee, water_price: price }
   a_plan_adds_no_coffee(plan, standard, at, sample, lot_grams, dryer)
   what_is_left_is_gradable(plan, standard, at, sample, lot_grams, dryer)
+}
+
+// **Any order.** A grower is paid and advised the same, whichever defect the clerk enters first.
+pub proof fn the_order_of_defects_changes_nothing(
+  standard: Standard,
+  one: Sample,
+  other: Sample,
+  lot_grams: Int,
+  sorting_cost: Int,
+  fee: Int,
+  price: Int,
+) {
+  require is_reordering(one, other)
+
+  claim if appraise(standard, one, lot_grams, sorting_cost) returns a {
+    appraise(standard, other, lot_grams, sorting_cost) returns b and say_the_same(a, b)
+  }
+
+  claim if appraise_with_dryer(standard, one, lot_grams, sorting_cost, fee, price) returns a {
+    appraise_with_dryer(standard, other, lot_grams, sorting_cost, fee, price) returns b
+      and say_the_same(a, b)
+  }
+}
+
+spec fn say_the_same(a: Appraisal, b: Appraisal) -> Bool {
+  a.quote == b.quote
+    and a.advice == b.advice
+    and a.upgrades.size == b.upgrades.size
+    and every rank, upgrade in a.upgrades { are_alike(upgrade.outcome, b.upgrades[rank].outcome) }
 }
 
 // **The pan.** By any standard, a clerk who forgets the pan can't make the buyer pay too much.

@@ -5,7 +5,7 @@ import ./dryers { Dryer, Drying, is_right_drying }
 import ./picking { has_none_to_spare, pick }
 import ./quotes { LotGrams, Quote, is_right_quote, quote_checked_lot }
 import ./samples {
-  Sample, Sieve, SieveReading, has_same_shares, held_weight, is_picked_from, is_sieved_from,
+  Sample, Sieve, SieveReading, has_same_shares, held_weight, is_picked_from, is_reordering, is_sieved_from,
   sound_weight, whole_weight,
 }
 import ./sieving { is_good_sieving, is_rounded_sieving, lacks_large_beans, sieve }
@@ -251,4 +251,18 @@ spec fn lists_picked_beans(out: [PickedBeans], left: Sample, sample: Sample) -> 
       and out[at].count + left.piles[at].count == before.count
       and out[at].milligrams + left.piles[at].milligrams == before.milligrams
   }
+}
+
+// **Any order.** The two differ at most in the order in which they list the piles.
+pub spec fn are_alike(one: Outcome, other: Outcome) -> Bool {
+  :planned(a) = one else return one == other
+  :planned(b) = other else return false
+  is_permutation(a.pick_out, b.pick_out)
+    and is_reordering(a.remaining, b.remaining)
+    and a.sieve_out == b.sieve_out
+    and a.sample_milligrams_lost == b.sample_milligrams_lost
+    and a.lot_grams_lost == b.lot_grams_lost
+    and a.quote == b.quote
+    and a.drying == b.drying
+    and a.takes_beans_out == b.takes_beans_out
 }

@@ -86,6 +86,13 @@ pub spec fn is_stacked(sieves: [Sieve]) -> Bool {
   }
 }
 
+// The two samples differ at most in the order of their piles.
+pub spec fn is_reordering(one: Sample, other: Sample) -> Bool {
+  one.moisture == other.moisture
+    and one.sieves == other.sieves
+    and is_permutation(one.piles, other.piles)
+}
+
 // The weights that the claims speak of.
 pub spec fn sound_weight(sieves: [Sieve]) -> Int { sieves.sum(sieve => sieve.milligrams) }
 

@@ -1,5 +1,6 @@
 // Appraises the same readings in different orders.
-import /coffee { Advice, appraise }
+import random { Rng }
+import /coffee { Advice, Appraisal, appraise, appraise_with_dryer }
 import /src/compiler { compile }
 import /src/fixtures { sample_of }
 import ./wet_lots { mirador, plan_at }
@@ -20,4 +21,65 @@ test "a sample gets one plan and one advice, in all 24 orders of its defects" {
   expect plan.pick_out.map(out => out.name) == defects.map(defect => copy defect.0)
   expect plan.pick_out.sorted_by(out => out.name).map(out => out.count) == [0, 0, 13, 2]
   expect plan.quote.payment == 11_213_347
+}
+
+const names: [Str; 6] = ["black", "sour", "stone", "shell", "broken", "insect"]
+
+// Worths and weights come from a few values, so that kinds often tie, and order could matter.
+fn draw_standard(edit rng: Rng) -> Text {
+  var source = ""
+  for at, name in names {
+    source.add(
+      "defect {name} counts 1/{1 + rng.below(3)}{if at < 3 { " in primary" } else { "" }}\n"
+    )
+  }
+
+  for rank in 0..3 {
+    source.add("""
+      grade {rank} pays {24_000 - 500 * rank} per kg
+        moisture 10% to {11 + rank}%
+        at least {90 - 5 * rank}% on screen 17
+        at most {rng.below(10 + 20 * rank)} defects per 350 g
+        at most {rng.below(10 + 10 * rank)} primary defects per 350 g
+
+      """)
+  }
+
+  source
+}
+
+// Leaves out the order in which each plan lists its picking, once that's checked.
+fn summary(appraisal: Appraisal, defects: [(Str, Int, Int)]) -> List<Text> {
+  var lines: List<Text> = [
+    "{appraisal.quote.payment} {appraisal.advice?.upgrade else -1} {appraisal.advice?.gain else 0}",
+  ]
+  for upgrade in appraisal.upgrades {
+    :planned(plan) = upgrade.outcome else continue
+    expect plan.pick_out.map(out => out.name) == defects.map(defect => copy defect.0)
+    lines.push("{upgrade.target.rank} {plan.sieve_out} {plan.pick_out.sorted_by(out => out.name)}")
+    lines.push("{plan.sample_milligrams_lost} {plan.lot_grams_lost} {plan.quote.payment}")
+  }
+
+  lines
+}
+
+test "shuffling the readings changes no picking, loss, payment or advice" (seed: u64) {
+  var rng = random.new(seed)
+  standard = compile(draw_standard(edit rng))
+  (moisture, cost) = (1050 + rng.below(300), rng.below(200_000))
+  var sieves: List<(Int, Int)> = [(17, 300_000), (14, rng.below(40_000)), (0, rng.below(20_000))]
+  var defects = names.map(name => {
+    count = rng.below(20)
+    (name, count, count * 60 * (1 + rng.below(3)))
+  })
+
+  summaries = List.filled_by(5, _ => {
+    rng.shuffle(edit sieves)
+    rng.shuffle(edit defects)
+    sample = sample_of(sieves, defects, moisture)
+    summary(appraise(standard, sample, 500_000, cost), defects)
+      + summary(appraise_with_dryer(standard, sample, 500_000, cost, 50_000, 3_000), defects)
+  })
+
+  for other in summaries { expect other == summaries[0] }
 }
