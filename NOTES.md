@@ -32,6 +32,7 @@ None.
 16. **Whole weight.** If I give my sample's whole weight, my lot is never graded on readings that miss
     it by more than 1%.
 17. **No hidden grade.** Every grade in an accepted standard has a limit, apart from the last.
+18. **Any order.** The order of my readings never changes what I'm paid or advised.
 
 ## Other rules
 - Only the sound beans are sieved, so a size limit is a share of their weight.
@@ -44,6 +45,9 @@ None.
   but never to more than is there.
 - A plan's picking is for the sample that the rounded sieving leaves, so rounding can cost a defective
   bean too. The picking need not be the lightest of all.
+- The same readings, in any order, get the same beans picked. Between kinds that would help equally,
+  what they count for decides, and then their names. A plan lists its picking in the order that was
+  read.
 - A plan has no safety margin, beyond any that rounding happens to give.
 - A payment is rounded down to a peso, and what's left of a picked pile down to a milligram.
 - A plan that happens to reach a better grade than its target is paid for the better grade.

@@ -1,14 +1,17 @@
 // Grades a coffee sample by a buyer's standard, and works out whether drying or sorting the lot
 // would pay. C can call each `export fn` here and in the modules under src/.
+part src/proofs/appraisal_order
+
 import ./src/compiler { compile }
 import ./src/dryers { Charge, Dryer }
 import ./src/meaning { are_read_from, rank_at }
 import ./src/plans {
-  Outcome, Plan, a_plan_adds_no_coffee, are_alike, is_right_outcome, plan_for, spares_large_beans,
-  what_is_left_is_gradable,
+  Outcome, Plan, a_plan_adds_no_coffee, are_alike, is_right_outcome, plan_for,
+  planning_ignores_order, spares_large_beans, what_is_left_is_gradable,
 }
 import ./src/quotes {
-  LotGrams, Offer, Quote, is_offer_in, is_right_quote, is_right_refusal, offer_at, quote,
+  LotGrams, Offer, Quote, a_quote_ignores_order, is_offer_in, is_right_quote, is_right_refusal,
+  offer_at, quote,
 }
 import ./src/samples { Sample, is_reordering, whole_weight }
 import ./src/standards {
@@ -118,6 +121,7 @@ fn plan_upgrades(
   proved require sorting_cost >= 0 and is_right_quote(unsorted, standard, sample)
 
   claim is_right_appraisal(result, standard, sample, old unsorted.lot_grams, sorting_cost, dryer)
+  claim has_the_plans(result, standard, sample, dryer)
 
   better_grades = unsorted.grade?.rank else standard.grades.size
   upgrades = List.filled_by(better_grades, rank => Upgrade {
@@ -148,6 +152,19 @@ spec fn is_right_appraisal(
         and spares_large_beans(upgrade.outcome, sample, standard.grades[rank])
     })
     and is_best_advice(appraisal.advice, appraisal.upgrades, appraisal.quote.payment, sorting_cost)
+}
+
+// Each upgrade has just the outcome that `plan_for` gives.
+spec fn has_the_plans(
+  appraisal: Appraisal,
+  standard: Standard,
+  sample: Sample,
+  dryer: Dryer?,
+) -> Bool {
+  appraisal.upgrades.size <= standard.grades.size and every rank, upgrade in appraisal.upgrades {
+    plan_for(standard, rank, sample, appraisal.quote.lot_grams, dryer) returns _
+      and upgrade.outcome == plan_for(standard, rank, sample, appraisal.quote.lot_grams, dryer)
+  }
 }
 
 fn advise(upgrades: [Upgrade], unsorted: Quote, sorting_cost: Int) -> Advice? {
@@ -270,18 +287,36 @@ pub proof fn the_order_of_defects_changes_nothing(
 ) {
   require is_reordering(one, other)
 
-  claim if appraise(standard, one, lot_grams, sorting_cost) returns a {
-    appraise(standard, other, lot_grams, sorting_cost) returns b and say_the_same(a, b)
+  claim if appraise(standard, one, lot_grams, sorting_cost) returns a
+      and appraise(standard, other, lot_grams, sorting_cost) returns b {
+    say_the_same(a, b)
   }
 
-  claim if appraise_with_dryer(standard, one, lot_grams, sorting_cost, fee, price) returns a {
-    appraise_with_dryer(standard, other, lot_grams, sorting_cost, fee, price) returns b
-      and say_the_same(a, b)
+  claim if appraise_with_dryer(standard, one, lot_grams, sorting_cost, fee, price) returns a
+      and appraise_with_dryer(standard, other, lot_grams, sorting_cost, fee, price) returns b {
+    say_the_same(a, b)
+  }
+
+  // One is refused only if the other is.
+  claim is_gradable(one, standard) == is_gradable(other, standard)
+
+  if appraise(standard, one, lot_grams, sorting_cost) returns a
+      and appraise(standard, other, lot_grams, sorting_cost) returns b {
+    upgrades_ignore_order(a, b, standard, one, other, lot_grams, sorting_cost, none)
+  }
+
+  if appraise_with_dryer(standard, one, lot_grams, sorting_cost, fee, price) returns a
+      and appraise_with_dryer(standard, other, lot_grams, sorting_cost, fee, price) returns b {
+    upgrades_ignore_order(a, b, standard, one, other, lot_grams, sorting_cost, Dryer {
+      fee,
+      water_price: price,
+    })
   }
 }
 
 spec fn say_the_same(a: Appraisal, b: Appraisal) -> Bool {
-  a.quote == b.quote
+  a.quote.grade == b.quote.grade
+    and a.quote.payment == b.quote.payment
     and a.advice == b.advice
     and a.upgrades.size == b.upgrades.size
     and every rank, upgrade in a.upgrades { are_alike(upgrade.outcome, b.upgrades[rank].outcome) }

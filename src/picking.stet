@@ -5,8 +5,11 @@
 //
 // Finding the lightest choice of all is a knapsack problem. This takes the beans that shed the most
 // defects for their weight, and then puts back any that turn out not to have been needed.
+part proofs/pile_order
+
 import ./defects { Scope, Table }
-import ./samples { Pile, Sample, is_picked_from, max_count }
+import ./proofs/lists { same_items_are_a_permutation }
+import ./samples { Pile, Sample, is_picked_from, is_reordering, max_count }
 import ./standards { DefectLimit, satisfies_defects }
 
 // Returns what's left of the sample. There's always a way, since every defective bean could go.
@@ -16,7 +19,68 @@ pub fn pick(sample: Sample, limits: [DefectLimit], defects: Table) -> Sample {
   claim has_none_to_spare(1, result, sample, limits, defects)
   claim if every limit in limits { satisfies_defects(sample, limit, defects) } { result == sample }
 
+  // **Any order.**
+  claim is_reordering(result, pick_in_order(in_picking_order(sample, defects), limits, defects))
+
+  // A tie goes to the first pile, so the piles are put in an order that the clerk has no say in.
+  sorted = in_picking_order(sample, defects)
+  left = pick_in_order(sorted, limits, defects)
+  restored = in_order_of(sample, left)
+  proof reordering_keeps_a_picking(restored, sample, left, sorted, limits, defects)
+  restored
+}
+
+// The kinds that count most come first, which leaves the lesser ones to make up the rest.
+fn in_picking_order(sample: Sample, defects: Table) -> Sample {
+  claim is_reordering(result, sample)
+  claim result.piles.sorted((a, b) => comes_first(a, b, defects))
+
+  var piles = copy sample.piles
+  piles.sort_with((a, b) => comes_first(a, b, defects))
+  sample.with_piles(piles)
+}
+
+fn comes_first(a: Pile, b: Pile, defects: Table) -> Bool {
+  (a_parts, b_parts) =
+    (defects.parts_each(a.name, :all_kinds), defects.parts_each(b.name, :all_kinds))
+  a_parts > b_parts or (a_parts == b_parts and a.name < b.name)
+}
+
+fn pick_in_order(sample: Sample, limits: [DefectLimit], defects: Table) -> Sample {
+  claim is_picking_of(result, sample)
+  claim every limit in limits { satisfies_defects(result, limit, defects) }
+  claim has_none_to_spare(1, result, sample, limits, defects)
+  claim if every limit in limits { satisfies_defects(sample, limit, defects) } { result == sample }
+
   put_back_spare_beans(pick_enough(sample, limits, defects), sample, limits, defects)
+}
+
+// Returns `left` with its piles in the order of the sample's.
+fn in_order_of(sample: Sample, left: Sample) -> Sample {
+  proved require has_names_of(left.piles, sample.piles) and has_names_of(sample.piles, left.piles)
+
+  claim is_reordering(result, left) and result.piles.size == sample.piles.size
+  claim every at, pile in sample.piles { result.piles[at].name == pile.name }
+
+  var piles = List<Pile>()
+  for at, pile in sample.piles {
+    invariant piles.size == at and every done in 0..at {
+      piles[done].name == sample.piles[done].name and left.piles.has(piles[done])
+    }
+
+    piles.push(
+      left.piles.first_where(kept => kept.name == pile.name) else panic("picking keeps every pile")
+    )
+  }
+
+  proof same_items_are_a_permutation(piles, left.piles, pile => pile.name)
+  left.with_piles(piles)
+}
+
+spec fn has_names_of(piles: [Pile], others: [Pile]) -> Bool {
+  every other in others {
+    any pile in piles { pile.name == other.name }
+  }
 }
 
 pub spec fn is_picking_of(left: Sample, sample: Sample) -> Bool {

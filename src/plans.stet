@@ -1,14 +1,17 @@
 // Plans the drying and sorting that would lift a lot to one grade.
-part proofs/outcomes
+part proofs/outcomes, proofs/plan_order
 
 import ./dryers { Dryer, Drying, is_right_drying }
-import ./picking { has_none_to_spare, pick }
-import ./quotes { LotGrams, Quote, is_right_quote, quote_checked_lot }
+import ./picking { has_none_to_spare, pick, picking_ignores_order }
+import ./proofs/lists { same_items_are_a_permutation }
+import ./quotes { LotGrams, Quote, a_quote_ignores_order, is_right_quote, quote_checked_lot }
 import ./samples {
-  Sample, Sieve, SieveReading, has_same_shares, held_weight, is_picked_from, is_reordering, is_sieved_from,
-  sound_weight, whole_weight,
+  Sample, Sieve, SieveReading, drying_ignores_order, has_same_shares, held_weight, is_picked_from,
+  is_reordering, is_sieved_from, sound_weight, whole_weight,
 }
-import ./sieving { is_good_sieving, is_rounded_sieving, lacks_large_beans, sieve }
+import ./sieving {
+  is_good_sieving, is_rounded_sieving, lacks_large_beans, sieve, sieving_ignores_the_piles,
+}
 import ./standards { Grade, Standard, is_gradable, satisfies, satisfies_moisture, satisfies_size }
 
 // The beans that go from one pile, and what they weigh together.
@@ -262,7 +265,8 @@ pub spec fn are_alike(one: Outcome, other: Outcome) -> Bool {
     and a.sieve_out == b.sieve_out
     and a.sample_milligrams_lost == b.sample_milligrams_lost
     and a.lot_grams_lost == b.lot_grams_lost
-    and a.quote == b.quote
+    and a.quote.grade == b.quote.grade
+    and a.quote.payment == b.quote.payment
     and a.drying == b.drying
     and a.takes_beans_out == b.takes_beans_out
 }

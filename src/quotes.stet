@@ -1,6 +1,6 @@
 // What a buyer pays for a lot as it stands.
 import ./defects { FullDefects, is_total_of }
-import ./samples { Sample }
+import ./samples { Sample, is_reordering }
 import ./standards { PesosPerKg, Refusal, Standard, is_gradable, is_real_mismatch, satisfies }
 
 // At the highest price, the payment for a lot of this weight still fits in 64 bits.
@@ -94,4 +94,21 @@ pub fn offer_at(standard: Standard, rank: Size) -> Offer {
 
   grade = standard.grades[rank]
   Offer { rank, name: grade.name, price: grade.price }
+}
+
+pub proof fn a_quote_ignores_order(
+  a: Quote,
+  b: Quote,
+  standard: Standard,
+  one: Sample,
+  other: Sample,
+) {
+  require is_reordering(one, other) and a.lot_grams == b.lot_grams
+  require is_right_quote(a, standard, one) and is_right_quote(b, standard, other)
+
+  claim a.grade == b.grade and a.payment == b.payment
+
+  prove every grade in standard.grades {
+    satisfies(one, grade, standard.defects) == satisfies(other, grade, standard.defects)
+  }
 }

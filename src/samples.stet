@@ -1,5 +1,8 @@
 // A sample as it lies on the station's table. The defective beans have been picked into a pile for
 // each kind, and the sound ones have been shaken through a stack of sieves.
+part proofs/sample_order
+
+import ./proofs/lists { same_items_are_a_permutation }
 
 // These limits are far beyond any real sample, and keep all the arithmetic exact.
 export const max_milligrams = 100_000_000
@@ -78,6 +81,7 @@ pub type Sample {
 } where sieves.size <= max_readings and piles.size <= max_readings
   claim is_stacked(@sieves)
   claim sound_weight(@sieves) > 0
+  claim @piles.all_distinct(pile => pile.name)
 
 // The largest screen comes first.
 pub spec fn is_stacked(sieves: [Sieve]) -> Bool {
@@ -390,12 +394,22 @@ pub fn Pile.keeping(self, count: Count) -> Pile {
 
 pub fn Sample.with_pile(take self, at: Size, take pile: Pile) -> Sample {
   require at < @piles.size
+  proved require pile.name == @piles[at].name
 
   claim result.moisture == old @moisture and result.sieves == old @sieves
   claim result.piles == (old @piles).with_item_at(at, old pile)
 
   @piles[at] = pile
   self
+}
+
+// Returns the sample with its piles in another order.
+pub fn Sample.with_piles(self, take piles: List<Pile>) -> Sample {
+  proved require is_permutation(piles, @piles)
+
+  claim is_reordering(result, self) and result.piles == old piles
+
+  Sample { moisture: @moisture, sieves: @sieves, piles }
 }
 
 // Returns what some coffee weighs once it's dried from one moisture to another, rounded down.
@@ -422,6 +436,7 @@ pub fn Sample.dried_to(self, moisture: Share) -> Sample? {
     dried.moisture == moisture
       and is_dried_from(dried, self)
       and whole_weight(dried) <= whole_weight(self)
+      and dried.sieves == scale_sieves(@sieves, sound_weight(dried.sieves))
   }
 
   sound = dried_weight(@sound_milligrams(), @moisture, moisture)
@@ -434,28 +449,29 @@ pub fn Sample.dried_to(self, moisture: Share) -> Sample? {
     piles.push(Pile { ..pile, milligrams })
   }
 
-  Sample { moisture, sieves: @sieves_scaled_to(sound), piles }
+  Sample { moisture, sieves: scale_sieves(@sieves, sound), piles }
 }
 
 // Shares a lower weight of sound beans among the screens. Rounding each screen on its own could
 // lower the share of large beans, and so make them miss a limit that they met.
-fn Sample.sieves_scaled_to(self, milligrams: Int) -> List<Sieve> {
-  require 0 < milligrams <= @sound_milligrams()
+fn scale_sieves(sieves: [Sieve], milligrams: Int) -> List<Sieve> {
+  proved require sieves.size <= max_readings and is_stacked(sieves)
+  proved require 0 < milligrams <= sound_weight(sieves)
 
-  claim is_sieved_from(result, @sieves) and sound_weight(result) == milligrams
-  claim has_same_shares(result, @sieves)
+  claim is_sieved_from(result, sieves) and sound_weight(result) == milligrams
+  claim has_same_shares(result, sieves)
 
-  sound = @sound_milligrams()
+  sound = sieves.sum(sieve => sieve.milligrams)
   var scaled = List<Sieve>(), held = 0, scaled_held = 0
-  for at, sieve in @sieves {
-    invariant held == sound_weight(@sieves[..at]) and scaled_held == sound_weight(scaled)
-    invariant is_sieved_from(scaled, @sieves[..at])
+  for at, sieve in sieves {
+    invariant held == sound_weight(sieves[..at]) and scaled_held == sound_weight(scaled)
+    invariant is_sieved_from(scaled, sieves[..at])
     invariant is_same_share(scaled_held, milligrams, held, sound)
     invariant every screen: Int {
       is_same_share(
         held_weight(scaled, screen),
         milligrams,
-        held_weight(@sieves[..at], screen),
+        held_weight(sieves[..at], screen),
         sound,
       )
     }
@@ -463,7 +479,7 @@ fn Sample.sieves_scaled_to(self, milligrams: Int) -> List<Sieve> {
     // A screen that holds these beans also holds all that came before them.
     prove every screen: Int {
       if screen <= sieve.screen {
-        held_weight(@sieves[..at], screen) == held and held_weight(scaled, screen) == scaled_held
+        held_weight(sieves[..at], screen) == held and held_weight(scaled, screen) == scaled_held
       }
     }
 

@@ -140,3 +140,17 @@ spec fn is_most_that_can_stay(most: Int, sieves: [Sieve], limits: [SizeLimit]) -
       if is_good_sieving(other, sieves, limits) { sound_weight(other) <= most }
     }
 }
+
+pub proof fn sieving_ignores_the_piles(one: Sample, other: Sample, limits: [SizeLimit]) {
+  require one.sieves == other.sieves
+
+  claim if sieve(one, limits) is some(a) and sieve(other, limits) is some(b) {
+    a.sieves == b.sieves
+  }
+
+  (most, other_most) = (most_that_can_stay(one, limits), most_that_can_stay(other, limits))
+  if most == 0 { return }
+  prove is_good_sieving(one.keeping_largest(most).sieves, one.sieves, limits)
+  prove is_good_sieving(other.keeping_largest(other_most).sieves, one.sieves, limits)
+  prove most == other_most
+}

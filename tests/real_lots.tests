@@ -75,6 +75,6 @@ test "picking a real sample comes close to the lightest of all" {
 
   // These are today's figures, so that a change can't make the plans worse unnoticed.
   expect losses.size == 10_262
-  expect losses.count(extra => extra > 0) <= 1_150
+  expect losses.count(extra => extra > 0) <= 1_146
   expect losses.all(extra => extra <= 212)
 }

@@ -144,6 +144,6 @@ test "picking is nearly always the lightest of all, and never far from it" {
 
   // These are today's figures, so that a change can't make the plans worse unnoticed.
   expect losses.size == 2_210
-  expect losses.count(extra => extra > 0) <= 97
+  expect losses.count(extra => extra > 0) <= 94
   expect losses.all(extra => extra <= 335)
 }
