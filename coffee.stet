@@ -240,6 +240,12 @@ pub proof fn coming_back_is_as_promised(
       and again.payment == plan.quote.payment
       and (before.advice?.upgrade != at or again.payment - sorting_cost > before.quote.payment)
   }
+
+  // Without this step, the proof takes a long search.
+  if appraise(standard, sample, lot_grams, sorting_cost) returns before
+      and before.upgrades.get(at)?.outcome is some(:planned(plan)) {
+    what_is_left_is_gradable(plan, standard, at, sample, lot_grams, none)
+  }
 }
 
 // A grower who dries and sorts as any plan says, and comes back to the station, is treated fairly.

@@ -162,13 +162,6 @@ fn Draft.is_declared(self, name: Str) -> Bool {
 fn Draft.check_look(self, name: Str) fails Mistake {
   claim every above: [Statement] {
     if has_written_defects(@defects, above) { fails == declares_lookalike(above, name) }
-  } by {
-    prove every statement in above {
-      if statement is :defect(declared, kind) {
-        is_name_in(declared, @defects)
-          and if kind.group is some(group) { is_name_in(group, @defects) } else { true }
-      }
-    }
   }
 
   if @names.lookalike_of(name) is some(other) {

@@ -105,10 +105,6 @@ pub proof fn every_group_is_limited(defects: Table, grades: [Grade], statements:
   require every at in 0..statements.size { not joins_unused_group(statements, at) }
 
   claim limits_every_group(grades, defects)
-
-  prove every _, kind in defects.kinds {
-    if kind.group is some(group) { has_limit_on(statements, group) }
-  }
 }
 
 pub spec fn has_limit_on(statements: [Statement], name: Str) -> Bool {

@@ -43,10 +43,8 @@ pub proof fn picking_ignores_order(
 
   claim is_reordering(pick(one, limits, defects), pick(other, limits, defects))
 
+  // No two piles have the same name, so there's only one sorted order.
   (a, b) = (in_picking_order(one, defects), in_picking_order(other, defects))
-  permutation_transitive(a.piles, one.piles, other.piles)
-  permutation_transitive(a.piles, other.piles, b.piles)
-  permutation_sorted(a.piles, b.piles, (x, y) => comes_first(x, y, defects))
   prove a == b
 
   left = pick_in_order(a, limits, defects)

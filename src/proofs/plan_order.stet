@@ -82,7 +82,6 @@ proof fn the_accounts_agree(
 
   prove whole_weight(one) == whole_weight(other) > 0
   prove whole_weight(a.remaining) == whole_weight(b.remaining)
-  prove a.quote.lot_grams == b.quote.lot_grams
 
   a_quote_ignores_order(a.quote, b.quote, standard, a.remaining, b.remaining)
   every_bean_has_weight(a.remaining, one)
@@ -98,10 +97,4 @@ proof fn picks_the_same_beans(a: Plan, b: Plan, one: Sample, other: Sample) {
   require is_sorted_from(b.remaining, other) and lists_picked_beans(b.pick_out, b.remaining, other)
 
   claim every out in a.pick_out { b.pick_out.has(out) }
-
-  prove every at, pile in one.piles {
-    any moved, same in other.piles {
-      same == pile and a.remaining.piles[at] == b.remaining.piles[moved]
-    }
-  }
 }

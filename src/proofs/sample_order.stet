@@ -19,13 +19,10 @@ pub proof fn reading_ignores_order(
   }
 
   permutation_distinct(sieves, other_sieves, sieve => sieve.screen)
-  permutation_distinct(defects, other_defects, defect => defect.name)
   if Sample.new(moisture, sieves, defects) returns one
       and Sample.new(moisture, other_sieves, other_defects) returns other {
     (stack, other_stack) = (check_sieves(sieves), check_sieves(other_sieves))
     same_items_are_a_permutation(stack, other_stack, sieve => sieve.screen)
-    permutation_transitive(one.sieves, stack, other_stack)
-    permutation_transitive(one.sieves, other_stack, other.sieves)
     permutation_distinct(other.sieves, other_stack, sieve => sieve.screen)
     permutation_sorted(one.sieves, other.sieves, (a, b) => a.screen > b.screen)
     same_items_are_a_permutation(one.piles, other.piles, pile => pile.name)
@@ -40,11 +37,8 @@ pub proof fn drying_ignores_order(one: Sample, other: Sample, moisture: Share) {
     none => other.dried_to(moisture) is none
   }
 
-  prove can_be_dried(one, moisture) == can_be_dried(other, moisture)
-
   a = one.dried_to(moisture) else return
   b = other.dried_to(moisture) else return
-  prove a.sieves == b.sieves
   has_the_dried_piles(a, one, b, other)
   has_the_dried_piles(b, other, a, one)
   same_items_are_a_permutation(a.piles, b.piles, pile => pile.name)
@@ -55,8 +49,4 @@ proof fn has_the_dried_piles(a: Sample, one: Sample, b: Sample, other: Sample) {
   require is_dried_from(a, one) and is_dried_from(b, other)
 
   claim every pile in a.piles { b.piles.has(pile) }
-
-  prove every at, pile in one.piles {
-    any moved, same in other.piles { same == pile and a.piles[at] == b.piles[moved] }
-  }
 }
