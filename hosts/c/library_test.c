@@ -125,6 +125,15 @@ static void test_a_name_in_latin_1_comes_back_as_a_failure(void) {
   assert(made.failed.kind == coffee_BadSample_bad_name && made.failed.bad_name == 0);
 }
 
+static void test_a_wrong_weight_comes_back_with_both_weights(void) {
+  coffee_SieveReading sieve = {.screen = 17, .milligrams = 3500000};
+  coffee_SampleOrBadSample made = coffee_Sample_new_weighed(
+      1100, (coffee_SieveReadingSlice){&sieve, 1}, (coffee_DefectReadingSlice){NULL, 0}, 350000);
+  assert(made.kind == coffee_SampleOrBadSample_failed);
+  assert(made.failed.kind == coffee_BadSample_wrong_weight);
+  assert(made.failed.wrong_weight.readings == 3500000 && made.failed.wrong_weight.weighed == 350000);
+}
+
 // Every screen and pile is full, and the fractions, the price and the lot are as large as allowed.
 static void test_the_largest_input(void) {
   enum { screens = 65, kinds = coffee_max_readings, grades = 100 };
@@ -185,5 +194,6 @@ int main(void) {
   test_threads_share_a_standard();
   test_bad_input_comes_back_as_a_failure();
   test_a_name_in_latin_1_comes_back_as_a_failure();
+  test_a_wrong_weight_comes_back_with_both_weights();
   test_the_largest_input();
 }
