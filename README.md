@@ -134,6 +134,7 @@ Each of these can change the grade and the payment, with no warning:
 - Any slip in the readings, if no whole weight is given. Give it first, so that readings that are cut
   short don't lose it.
 - A standard that's cut short, and so has lost its last limits or grades.
+- A limit in a grade's name that's spelled some other way, such as `At least 90%`.
 
 ## What's proved
 
@@ -175,9 +176,9 @@ These hold for every standard and every sample:
   loss and what's paid for add up to the lot.
 - A plan is advised exactly when one of the listed plans raises the payment by more than its own
   costs. It's the one that gains most, and of two with the same gain, the one for the better grade.
-- The same readings, in any order, are accepted or refused alike. They get the same grade, the same
-  beans sieved and picked, and the same losses, payments and advice. A plan lists its picking in the
-  order that was read.
+- The order of the readings never decides whether they're accepted. In any order, they get the same
+  grade, the same beans sieved and picked, and the same losses, payments and advice. A plan lists its
+  picking in the order that was read.
 - Nothing overflows or panics, and compiling and appraising always end.
 
 These are proved of sorting. If the coffee is dried first, they're about the dried sample and lot:
