@@ -222,7 +222,7 @@ spec fn money_left(plan: Plan, sorting_cost: Int) -> Int {
     - (if plan.takes_beans_out { sorting_cost } else { 0 })
 }
 
-// **Graded again.** A grower who follows any plan and comes back to the station isn't turned away,
+// **Plans work.** A grower who follows any plan and comes back to the station isn't turned away,
 // and gets the grade and the payment that were promised. If it was the advised plan, they're better
 // off.
 pub proof fn coming_back_is_as_promised(
@@ -262,7 +262,7 @@ pub proof fn coming_back_dried_is_as_promised(
   require appraise_with_dryer(standard, sample, lot_grams, sorting_cost, fee, price) returns before
     and before.upgrades.get(at)?.outcome == :planned(plan)
 
-  // **Plans work** and **graded again.**
+  // **Plans work.**
   claim quote(standard, plan.remaining, lot_grams - plan.lot_grams_lost) returns again
     and (again.grade is some(grade) and grade.rank <= at)
     and again.payment == plan.quote.payment

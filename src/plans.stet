@@ -204,8 +204,8 @@ spec fn is_right_reason(outcome: Outcome, sample: Sample, grade: Grade) -> Bool 
   }
 }
 
-// **Close rounding** and **no needless sieving.** No other sieving keeps as much as 0.1 g more in
-// all, and no single picked bean could be put back.
+// **No needless sieving.** No other sieving keeps as much as 0.1 g more in all, and no single
+// picked bean could be put back.
 spec fn is_sparing(left: Sample, sample: Sample, grade: Grade, standard: Standard) -> Bool {
   has_none_to_spare(1, left, sample, grade.defect_limits, standard.defects)
     and is_rounded_sieving(left.sieves, sample.sieves, grade.size_limits)

@@ -30,7 +30,7 @@ export fn quote(standard: Standard, sample: Sample, lot_grams: Int) -> Quote fai
     result.lot_grams == lot_grams and is_right_quote(result, standard, sample)
   }
 
-  // **Best price.** No grade that the sample meets would pay the grower more.
+  // **Best grade.** No grade that the sample meets would pay the grower more.
   claim if succeeds {
     every grade in standard.grades {
       if satisfies(sample, grade, standard.defects) {
@@ -55,7 +55,7 @@ pub spec fn is_right_refusal(
   is_real_mismatch(refusal, sample, standard)
 }
 
-// **Every limit.** The sample meets its grade and no better one, and is paid that grade's price.
+// **Best grade.** The sample meets its grade and no better one, and is paid that grade's price.
 // **Exact fractions.** The total of defects is the sample's own.
 pub spec fn is_right_quote(quoted: Quote, standard: Standard, sample: Sample) -> Bool {
   if not is_total_of(quoted.full_defects, sample, standard.defects) { return false }

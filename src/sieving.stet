@@ -40,7 +40,7 @@ spec fn is_rounded_from(kept: [Sieve], least: [Sieve], sieves: [Sieve]) -> Bool 
     holds = sieves[at].milligrams
     (taken, needed) = (holds - kept[at].milligrams, holds - least[at].milligrams)
 
-    // **Close rounding.**
+    // **No needless sieving.** Rounding takes less than 0.1 g more.
     taken == rounded_amount(needed, holds) and needed <= taken < needed + 100
   }
 }

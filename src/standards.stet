@@ -39,7 +39,7 @@ pub type Standard {
   claim limits_all_but_the_last(@grades)
   claim has_no_lookalikes(@defects)
 
-// **Best price.**
+// **Best grade.** No grade pays more than a better one.
 pub spec fn prices_never_rise(grades: [Grade]) -> Bool {
   every worse in 0..grades.size {
     every better in 0..worse { grades[better].price >= grades[worse].price }
@@ -110,7 +110,7 @@ pub spec fn satisfies_defects(sample: Sample, limit: DefectLimit, defects: Table
 
 // Returns the rank of the best grade that the sample meets.
 pub fn Standard.rank_of(self, sample: Sample) -> Size? {
-  // **Every limit.** The sample meets its grade, and no better one.
+  // **Best grade.** The sample meets its grade, and no better one.
   claim if result is some(rank) {
     rank < @grades.size and satisfies(sample, @grades[rank], @defects)
   }
