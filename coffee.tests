@@ -1,5 +1,5 @@
 import ./src/compiler { compile }
-import ./src/fixtures { sample_of, three_grades }
+import ./src/fixtures { mirador, plan_at, sample_of, three_grades }
 
 // This is 100 kg of Corriente, worth 1,800,000 pesos. Its sample has 10 black beans in 100 g.
 fn corriente(large_milligrams: Int, sorting_cost: Int = 0, moisture: Int = 1100) -> Appraisal {
@@ -60,11 +60,10 @@ test "a lot with no grade has a plan for every grade" {
 
 test "a lot that's sorted down to less than a gram can still be graded again" {
   appraisal = appraise(three_grades(), sample_of([(17, 500), (0, 500)], []), 1, 0)
-  :planned(plan) = appraisal.upgrades[0].outcome else panic("there should be a plan")
+  plan = plan_at(appraisal, 0)
   expect quote(three_grades(), plan.remaining, 0) == plan.quote and appraisal.advice is none
 }
 
-const mirador: [u8] = embed "hosts/c/mirador.standard"
 const without_pan: List<(Int, Int)> = [(17, 182_000), (15, 121_000), (14, 30_500)]
 
 test "a forgotten pan is refused" {
@@ -84,7 +83,7 @@ test "a sample can be graded again after a plan empties its pan" {
   appraisal = appraise(standard, sample, 500_000, 0)
   expect appraisal.quote.grade?.name == "Corriente" and appraisal.quote.payment == 10_000_000
 
-  :planned(plan) = appraisal.upgrades[0].outcome else panic("there should be a plan")
+  plan = plan_at(appraisal, 0)
   expect plan.sieve_out.any(out => out.screen == 0 and out.milligrams == 9_000)
 
   again = quote(standard, plan.remaining, 279_562)
@@ -123,7 +122,7 @@ test "a plan can lose 2 g more than the lightest, and so miss a gain" {
   insect = ("insect", 4, 652)
   sample = sample_of(sound, [("stone", 3, 3_864), ("black", 12, 1_920), broken, insect])
   appraisal = appraise(standard, sample, 500_000, 0)
-  :planned(plan) = appraisal.upgrades[0].outcome else panic("there should be a plan")
+  plan = plan_at(appraisal, 0)
   expect plan.sample_milligrams_lost <= 6_468
 
   // Taking 3 stones and 4 black beans loses only 4.504 g, which leaves 493.565 kg.

@@ -1,15 +1,10 @@
 import ./compiler { compile }
-import ./fixtures { sample_of, three_grades }
-
-fn planned(standard: Standard, rank: Size, sample: Sample, lot_grams: LotGrams = 125_000) -> Plan {
-  :planned(plan) = plan_for(standard, rank, sample, lot_grams) else panic("there should be a plan")
-  plan
-}
+import ./fixtures { plan_in, sample_of, sieved_out, three_grades }
 
 test "sieving can make picking necessary" {
   // The 2 defects are allowed in 100 g, but not in the 90.3 g that sieving leaves.
   sample = sample_of([(17, 81_000), (14, 16_700), (0, 2_000)], [("black", 2, 300)])
-  plan = planned(three_grades(), 0, sample)
+  plan = plan_in(plan_for(three_grades(), 0, sample, 125_000))
 
   expect plan.sieve_out.map(out => (out.screen, out.milligrams))
     == [(17, 0), (14, 7_700), (0, 2_000)]
@@ -41,7 +36,7 @@ test "a plan that overshoots is paid for the grade that it reaches" {
     grade B pays 2000 per kg
       at most 4 defects per 100 g
     """)
-  plan = planned(standard, 1, sample_of([(17, 99_000)], [("stone", 1, 1_000)]), 100_000)
+  plan = plan_in(plan_for(standard, 1, sample_of([(17, 99_000)], [("stone", 1, 1_000)]), 100_000))
   expect plan.quote.grade?.name == "A" and plan.quote.payment == 297_000
 }
 
@@ -54,8 +49,7 @@ fn for_supremo(sieves: [(Int, Int)], black: (Int, Int), moisture: Int) -> Outcom
 
 test "a plan dries first, and gives what's to be sorted out in dried weights" {
   // Drying from 56% to 12% halves each weight.
-  :planned(plan) = for_supremo([(17, 162_000), (14, 33_400), (0, 4_000)], (2, 600), 5600)
-    else panic("there should be a plan")
+  plan = plan_in(for_supremo([(17, 162_000), (14, 33_400), (0, 4_000)], (2, 600), 5600))
   expect plan.drying == Drying {
     moisture: 1200,
     sample_milligrams_lost: 100_000,
@@ -63,15 +57,14 @@ test "a plan dries first, and gives what's to be sorted out in dried weights" {
     cost: 2_000,
   }
 
-  expect plan.sieve_out.map(out => out.milligrams) == [0, 7_700, 2_000] and plan.takes_beans_out
+  expect sieved_out(plan) == [0, 7_700, 2_000] and plan.takes_beans_out
   expect plan.pick_out == [PickedBeans { name: "black", count: 1, milligrams: 150 }]
   expect plan.sample_milligrams_lost == 109_850 and plan.lot_grams_lost == 54_925
   expect plan.remaining.moisture == 1200 and plan.quote.payment == 991_650
 }
 
 test "no beans are taken out if drying is enough" {
-  :planned(plan) =
-    for_supremo([(17, 180_000), (0, 20_000)], (2, 600), 5600) else panic("there should be a plan")
+  plan = plan_in(for_supremo([(17, 180_000), (0, 20_000)], (2, 600), 5600))
   expect not plan.takes_beans_out and plan.lot_grams_lost == 50_000
   expect plan.remaining == sample_of([(17, 90_000), (0, 10_000)], [("black", 2, 300)], 1200)
 }

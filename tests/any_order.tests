@@ -2,8 +2,7 @@
 import random { Rng }
 import /coffee { Advice, Appraisal, appraise, appraise_with_dryer }
 import /src/compiler { compile }
-import /src/fixtures { sample_of }
-import ./wet_lots { mirador, plan_at }
+import /src/fixtures { mirador, plan_at, sample_of }
 
 test "a sample gets one plan and one advice, in all 24 orders of its defects" {
   var unread: List<(Str, Int, Int)> = [

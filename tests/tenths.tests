@@ -2,17 +2,8 @@
 import /coffee { Advice, Appraisal, appraise, appraise_with_dryer }
 import /src/compiler { compile }
 import /src/dryers { Drying }
-import /src/fixtures { sample_of }
-import /src/plans { Plan }
+import /src/fixtures { a_b, example_lot, mirador, picked_out, plan_at, sample_of, sieved_out }
 import /src/quotes { quote }
-import ./wet_lots { example_lot, mirador, plan_at }
-
-const a_b = """
-  grade A pays 24000 per kg
-    moisture 10% to 12%
-    at least 90% on screen 17
-  grade B pays 20000 per kg
-  """
 
 fn dry_lot(sieves: [(Int, Int)], sorting_cost: Int = 150_000) -> Appraisal {
   appraise(compile(a_b), sample_of(sieves, []), 500_000, sorting_cost)
@@ -22,8 +13,6 @@ fn wet_lot(sieves: [(Int, Int)], moisture: Int = 1400, lot_grams: Int = 500_000)
   sample = sample_of(sieves, [], moisture)
   appraise_with_dryer(compile(a_b), sample, lot_grams, 150_000, 50_000, 3_000)
 }
-
-fn sieved_out(plan: Plan) -> List<Int> { plan.sieve_out.map(out => out.milligrams) }
 
 test "the example lot's losses, payments and advice follow from the rounded amounts" {
   appraisal = appraise(compile(mirador), example_lot(1120), 500_000, 150_000)

@@ -2,12 +2,9 @@
 import /coffee { Advice, Appraisal, appraise, appraise_with_dryer }
 import /src/compiler { compile }
 import /src/dryers { Drying }
-import /src/fixtures { sample_of }
-import /src/plans { Plan }
+import /src/fixtures { example_lot, mirador, picked_out, plan_at, sample_of, sieved_out }
 import /src/quotes { quote }
 import /src/samples { Sample }
-
-pub const mirador: [u8] = embed "../hosts/c/mirador.standard"
 
 const a_b_c = """
   defect black counts 1
@@ -20,18 +17,6 @@ const a_b_c = """
     at most 20 defects per 350 g
   grade C pays 18000 per kg
   """
-
-pub fn example_lot(moisture: Int) -> Sample {
-  defects = [
-    ("black", 6, 840),
-    ("sour", 5, 750),
-    ("stone", 1, 600),
-    ("shell", 7, 630),
-    ("broken", 32, 2_280),
-    ("insect", 16, 2_400),
-  ]
-  sample_of([(17, 182_000), (15, 121_000), (14, 30_500), (0, 9_000)], defects, moisture)
-}
 
 fn clean_lot(moisture: Int) -> Sample { sample_of([(17, 340_000), (0, 10_000)], [], moisture) }
 
@@ -46,11 +31,6 @@ fn with_dryer(
   appraise_with_dryer(compile(source), sample, 500_000, sorting_cost, fee, price)
 }
 
-pub fn plan_at(appraisal: Appraisal, rank: Size) -> Plan {
-  :planned(plan) = appraisal.upgrades[rank].outcome else panic("there should be a plan")
-  plan
-}
-
 test "the example lot at 12.6% is dried and sorted for Excelso" {
   appraisal = with_dryer(example_lot(1260), mirador)
   expect appraisal.quote.grade?.name == "Corriente" and appraisal.quote.payment == 10_000_000
@@ -58,8 +38,8 @@ test "the example lot at 12.6% is dried and sorted for Excelso" {
 
   plan = plan_at(appraisal, 1)
   expect plan.drying is some(Drying { moisture: 1200, lot_grams_lost: 3_410, cost: 60_230, .. })
-  expect plan.sieve_out.map(out => out.milligrams) == [0, 0, 0, 3_900]
-  expect plan.pick_out.map(out => out.count) == [6, 2, 1, 0, 0, 0]
+  expect sieved_out(plan) == [0, 0, 0, 3_900]
+  expect picked_out(plan) == [6, 2, 1, 0, 0, 0]
   expect plan.sample_milligrams_lost == 8_018 and plan.lot_grams_lost == 11_449
 
   again = quote(compile(mirador), plan.remaining, 488_551)
