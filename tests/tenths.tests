@@ -1,17 +1,10 @@
 // Appraises lots whose sieving has to be rounded to tenths of a gram.
-import /coffee { Advice, Appraisal, appraise, appraise_with_dryer }
+import /coffee { Advice, Appraisal, appraise }
 import /src/compiler { compile }
-import /src/dryers { Drying }
 import /src/fixtures { a_b, example_lot, mirador, picked_out, plan_at, sample_of, sieved_out }
-import /src/quotes { quote }
 
 fn dry_lot(sieves: [(Int, Int)], sorting_cost: Int = 150_000) -> Appraisal {
   appraise(compile(a_b), sample_of(sieves, []), 500_000, sorting_cost)
-}
-
-fn wet_lot(sieves: [(Int, Int)], moisture: Int = 1400, lot_grams: Int = 500_000) -> Appraisal {
-  sample = sample_of(sieves, [], moisture)
-  appraise_with_dryer(compile(a_b), sample, lot_grams, 150_000, 50_000, 3_000)
 }
 
 test "the example lot's losses, payments and advice follow from the rounded amounts" {
@@ -50,59 +43,6 @@ test "sorting isn't advised if it would only pay without the rounding" {
   sieves = [(17, 306_000), (0, 44_001)]
   expect dry_lot(sieves, 1_653_704).advice is none
   expect dry_lot(sieves, 1_653_703).advice == Advice { upgrade: 0, gain: 1 }
-}
-
-test "it's the dried amount that's rounded" {
-  appraisal = wet_lot([(17, 300_000), (0, 50_000)])
-  expect appraisal.advice == Advice { upgrade: 0, gain: 934_308 }
-
-  plan = plan_at(appraisal, 0)
-  expect plan.drying is some(Drying { moisture: 1200, lot_grams_lost: 11_364, cost: 84_092, .. })
-  expect sieved_out(plan) == [0, 16_300]
-  expect plan.sample_milligrams_lost == 24_255 and plan.lot_grams_lost == 34_650
-  expect plan.quote.payment == 11_168_400
-}
-
-test "beans that are large enough aren't sieved, though their dried weights aren't tenths" {
-  appraisal = wet_lot([(17, 340_000), (0, 10_000)])
-  expect appraisal.advice == Advice { upgrade: 0, gain: 1_643_172 }
-
-  plan = plan_at(appraisal, 0)
-  expect sieved_out(plan) == [0, 0] and not plan.takes_beans_out
-}
-
-// Exactly 90% of these are too large to pass through screen 17.
-const just_large_enough: List<(Int, Int)> = [(18, 200_000), (17, 115_000), (0, 35_000)]
-
-test "a wet lot whose beans are just large enough is only dried" {
-  expect dry_lot(just_large_enough).quote.grade?.name == "A"
-
-  appraisal = wet_lot(just_large_enough, 1290, 50_000)
-  expect appraisal.advice == Advice { upgrade: 0, gain: 136_176 }
-
-  plan = plan_at(appraisal, 0)
-  expect plan.drying is some(Drying { moisture: 1200, lot_grams_lost: 512, cost: 51_536, .. })
-  expect plan.sample_milligrams_lost == 3_580 and plan.lot_grams_lost == 512
-  expect plan.remaining == sample_of([(18, 197_955), (17, 113_823), (0, 34_642)], [], 1200)
-
-  again = quote(compile(a_b), plan.remaining, 49_488)
-  expect again == plan.quote and again.grade?.name == "A" and again.payment == 1_187_712
-}
-
-test "beans that are just large enough aren't sieved at any moisture" {
-  for moisture in 1210..=2000 {
-    plan = plan_at(wet_lot(just_large_enough, moisture), 0)
-    expect sieved_out(plan) == [0, 0, 0] and not plan.takes_beans_out
-  }
-}
-
-test "a wet lot whose beans are a little too small is sieved" {
-  appraisal = wet_lot([(18, 200_000), (17, 115_000), (0, 35_100)], 1290)
-  expect appraisal.advice == Advice { upgrade: 0, gain: 1_658_490 }
-
-  plan = plan_at(appraisal, 0)
-  expect sieved_out(plan) == [0, 0, 100] and plan.quote.payment == 11_873_832
-  expect plan.sample_milligrams_lost == 3_681 and plan.lot_grams_lost == 5_257
 }
 
 // Returns the milligrams that A's plan takes from each of these.

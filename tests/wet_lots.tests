@@ -2,7 +2,7 @@
 import /coffee { Advice, Appraisal, appraise, appraise_with_dryer }
 import /src/compiler { compile }
 import /src/dryers { Drying }
-import /src/fixtures { example_lot, mirador, picked_out, plan_at, sample_of, sieved_out }
+import /src/fixtures { a_b, example_lot, mirador, picked_out, plan_at, sample_of, sieved_out }
 import /src/quotes { quote }
 import /src/samples { Sample }
 
@@ -20,15 +20,15 @@ const a_b_c = """
 
 fn clean_lot(moisture: Int) -> Sample { sample_of([(17, 340_000), (0, 10_000)], [], moisture) }
 
-// The lot weighs 500 kg.
 fn with_dryer(
   sample: Sample,
   source: [u8] = a_b_c,
   sorting_cost: Int = 150_000,
   fee: Int = 50_000,
   price: Int = 3_000,
+  lot_grams: Int = 500_000,
 ) -> Appraisal {
-  appraise_with_dryer(compile(source), sample, 500_000, sorting_cost, fee, price)
+  appraise_with_dryer(compile(source), sample, lot_grams, sorting_cost, fee, price)
 }
 
 test "the example lot at 12.6% is dried and sorted for Excelso" {
@@ -124,6 +124,60 @@ test "drying isn't advised unless it earns more than it costs" {
 
 test "the cost of drying is rounded up to a peso" {
   expect plan_at(with_dryer(clean_lot(1300), fee: 0, price: 1), 0).drying?.cost == 6
+}
+
+test "it's the dried amount that's rounded" {
+  appraisal = with_dryer(sample_of([(17, 300_000), (0, 50_000)], [], 1400), a_b)
+  expect appraisal.advice == Advice { upgrade: 0, gain: 934_308 }
+
+  plan = plan_at(appraisal, 0)
+  expect plan.drying is some(Drying { moisture: 1200, lot_grams_lost: 11_364, cost: 84_092, .. })
+  expect sieved_out(plan) == [0, 16_300]
+  expect plan.sample_milligrams_lost == 24_255 and plan.lot_grams_lost == 34_650
+  expect plan.quote.payment == 11_168_400
+}
+
+test "beans that are large enough aren't sieved, though their dried weights aren't tenths" {
+  appraisal = with_dryer(clean_lot(1400), a_b)
+  expect appraisal.advice == Advice { upgrade: 0, gain: 1_643_172 }
+
+  plan = plan_at(appraisal, 0)
+  expect sieved_out(plan) == [0, 0] and not plan.takes_beans_out
+}
+
+// Exactly 90% of these are too large to pass through screen 17.
+const just_large_enough: List<(Int, Int)> = [(18, 200_000), (17, 115_000), (0, 35_000)]
+
+test "a wet lot whose beans are just large enough is only dried" {
+  dry = sample_of(just_large_enough, [])
+  expect appraise(compile(a_b), dry, 500_000, 150_000).quote.grade?.name == "A"
+
+  appraisal = with_dryer(sample_of(just_large_enough, [], 1290), a_b, lot_grams: 50_000)
+  expect appraisal.advice == Advice { upgrade: 0, gain: 136_176 }
+
+  plan = plan_at(appraisal, 0)
+  expect plan.drying is some(Drying { moisture: 1200, lot_grams_lost: 512, cost: 51_536, .. })
+  expect plan.sample_milligrams_lost == 3_580 and plan.lot_grams_lost == 512
+  expect plan.remaining == sample_of([(18, 197_955), (17, 113_823), (0, 34_642)], [], 1200)
+
+  again = quote(compile(a_b), plan.remaining, 49_488)
+  expect again == plan.quote and again.grade?.name == "A" and again.payment == 1_187_712
+}
+
+test "beans that are just large enough aren't sieved at any moisture" {
+  for moisture in 1210..=2000 {
+    plan = plan_at(with_dryer(sample_of(just_large_enough, [], moisture), a_b), 0)
+    expect sieved_out(plan) == [0, 0, 0] and not plan.takes_beans_out
+  }
+}
+
+test "a wet lot whose beans are a little too small is sieved" {
+  appraisal = with_dryer(sample_of([(18, 200_000), (17, 115_000), (0, 35_100)], [], 1290), a_b)
+  expect appraisal.advice == Advice { upgrade: 0, gain: 1_658_490 }
+
+  plan = plan_at(appraisal, 0)
+  expect sieved_out(plan) == [0, 0, 100] and plan.quote.payment == 11_873_832
+  expect plan.sample_milligrams_lost == 3_681 and plan.lot_grams_lost == 5_257
 }
 
 test "drying doesn't make beans large enough" {
