@@ -182,68 +182,63 @@ test "a kind can't slip out of its group by a name that only looks the same" {
   }
 }
 
-fn starting_with(first: Str, second: Str) -> Text {
+// The grades to put below a test's defects. A allows none of this kind or group.
+fn grades_banning(name: Str) -> Text {
   """
-    defect {first}
-    defect {second}
+
     grade A pays 24000 per kg
-      at most 0 black defects per 350 g
+      at most 0 {name} defects per 350 g
     grade B pays 20000 per kg
     """
 }
 
-fn refusal_of(first: Str, second: Str) -> (Int, Text) {
-  _ = compile(starting_with(first, second)) catch bad { return (bad.line, bad.message) }
-  (0, "accepted")
+test "a kind can't look like another kind, or like a group" {
+  (first, second, line, likeness) = each(
+    ("black counts 1", "Black counts 1", 2, "'Black' looks like a defect above"),
+    ("black counts 1", "sour counts 1 in Black", 2, "'Black' looks like a defect above"),
+    ("sour counts 1 in black", "Black counts 1", 2, "'Black' looks like a group above"),
+    ("dañado counts 1", "dan\u{303}ado counts 1", 2, "'dan\u{303}ado' looks like a defect above"),
+    ("black counts 1 in Black", "sour counts 1", 1, "'Black' looks like its defect"),
+  )
+  expect compile("defect {first}\ndefect {second}" + grades_banning("black")) fails bad
+    and bad == BadStandard { line, message: "{likeness}, but isn't typed the same way" }
 }
 
-// A kind can't look like another kind, or like a group.
-test refusal_of {
-  "black counts 1", "Black counts 1"          => (2, "'Black' looks like a defect above, but isn't typed the same way")
-  "black counts 1", "sour counts 1 in Black"  => (2, "'Black' looks like a defect above, but isn't typed the same way")
-  "sour counts 1 in black", "Black counts 1"  => (2, "'Black' looks like a group above, but isn't typed the same way")
-  "dañado counts 1", "dan\u{303}ado counts 1" => (2, "'dan\u{303}ado' looks like a defect above, but isn't typed the same way")
-  "black counts 1 in Black", "sour counts 1"  => (1, "'Black' looks like its defect, but isn't typed the same way")
-  "black counts 1", "bláck counts 1"          => (0, "accepted")
+test "two kinds can differ by just an accent" {
+  expect compile("defect black counts 1\ndefect bláck counts 1" + grades_banning("black")) succeeds
 }
 
 test "grades' names can look like any others, and a sample's names have to match exactly" {
-  source = starting_with("black counts 1", "sour counts 1")
+  source = "defect black counts 1\ndefect sour counts 1" + grades_banning("black")
   standard = compile(source.replace("grade A", "grade Black").replace("grade B ", "grade BLACK "))
   sample = sample_of([(17, 348_000)], [("Black", 9, 1_200)])
   expect quote(standard, sample, 500_000) fails :unknown_defect("Black")
 }
 
 test "two groups can differ by just an accent" {
+  defects = "defect black counts 1 in primary\ndefect sour counts 1 in primáry"
   limit = "\nat most 1 primáry defect per 9 g"
-  expect compile(with_sour_in("primáry") + limit).defects.has_group("primáry")
-}
-
-fn with_sour_in(group: Str) -> Text {
-  """
-    defect black counts 1 in primary
-    defect sour counts 1 in {group}
-    grade A pays 24000 per kg
-      at most 0 primary defects per 350 g
-    grade B pays 20000 per kg
-    """
+  expect compile(defects + grades_banning("primary") + limit).defects.has_group("primáry")
 }
 
 test "a kind counts against its group, and a standard with no size limit needs no pan" {
+  defects = "defect black counts 1 in primary\ndefect sour counts 1 in primary"
   sample = sample_of([(17, 342_500)], [("sour", 50, 7_500)])
-  quoted = quote(compile(with_sour_in("primary")), sample, 500_000)
+  quoted = quote(compile(defects + grades_banning("primary")), sample, 500_000)
   expect quoted.grade?.name == "B" and quoted.payment == 10_000_000
 }
 
 test "a kind can't slip out of its group by a misspelling" {
-  expect compile(with_sour_in("primry")) fails BadStandard {
+  defects = "defect black counts 1 in primary\ndefect sour counts 1 in primry"
+  expect compile(defects + grades_banning("primary")) fails BadStandard {
     line: 2,
     message: "no limit names the group 'primry'",
   }
 }
 
 test "any other mistake comes before a group that no limit names" {
-  source = with_sour_in("primry")
+  defects = "defect black counts 1 in primary\ndefect sour counts 1 in primry"
+  source = defects + grades_banning("primary")
   expect compile(source.replace("20000", "25000")) fails BadStandard {
     line: 5,
     message: "grades go from best to worst, but this pays more than 'A'",
