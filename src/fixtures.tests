@@ -7,11 +7,29 @@ import ./standards { Standard }
 
 // Each sieve is (screen, milligrams), and each defect is (name, count, milligrams).
 pub fn sample_of(sieves: [(Int, Int)], defects: [(Str, Int, Int)], moisture: Int = 1100) -> Sample {
-  Sample.new(
+  Sample.new(moisture, sieves.map(sieve_reading), defects.map(defect_reading))
+}
+
+pub fn weighed_sample_of(
+  whole_milligrams: Int,
+  sieves: [(Int, Int)],
+  defects: [(Str, Int, Int)],
+  moisture: Int = 1100,
+) -> Sample {
+  Sample.new_weighed(
     moisture,
-    sieves.map(((screen, milligrams)) => SieveReading { screen, milligrams }),
-    defects.map(((name, count, milligrams)) => DefectReading { name, count, milligrams }),
+    sieves.map(sieve_reading),
+    defects.map(defect_reading),
+    whole_milligrams,
   )
+}
+
+fn sieve_reading(sieve: (Int, Int)) -> SieveReading {
+  SieveReading { screen: sieve.0, milligrams: sieve.1 }
+}
+
+fn defect_reading(defect: (Str, Int, Int)) -> DefectReading {
+  DefectReading { name: defect.0, count: defect.1, milligrams: defect.2 }
 }
 
 pub fn three_grades() -> Standard {

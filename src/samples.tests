@@ -1,4 +1,4 @@
-import ./fixtures { sample_of }
+import ./fixtures { sample_of, weighed_sample_of }
 
 test "readings are weighed up, whatever their order" {
   sample = sample_of([(14, 30_000), (0, 2_000), (17, 300_000)], [("black", 3, 400), ("sour", 0, 0)])
@@ -44,6 +44,30 @@ expect sample_of(List.filled(101, (17, 1)), []) fails :too_many_readings
 test "the largest readings are accepted" {
   sample = sample_of([(64, 100_000_000)], [("black", 100_000, 100_000_000)], each(0, 10_000))
   expect sample.milligrams() == 200_000_000
+}
+
+test "readings within 1% of the whole weight make the same sample as without it" {
+  (sieves, defects) = ([(17, each(336_500, 340_000, 343_500)), (0, 9_000)], [("black", 7, 1_000)])
+  expect weighed_sample_of(350_000, sieves, defects) == sample_of(sieves, defects)
+}
+
+test "readings that are a milligram further off are refused, with both weights" {
+  (on_17, total) = each((336_499, 346_499), (343_501, 353_501))
+  expect weighed_sample_of(350_000, [(17, on_17), (0, 9_000)], [("black", 7, 1_000)]) fails bad
+    and bad == :wrong_weight(Weights { readings: total, weighed: 350_000 })
+}
+
+test "an impossible whole weight matches no readings" {
+  weighed = each(0, -1, Int.min_value(), Int.max_value())
+  expect weighed_sample_of(weighed, [(17, 1)], []) fails bad
+    and bad == :wrong_weight(Weights { readings: 1, weighed })
+}
+
+test "any other fault in the readings comes before a wrong weight" {
+  expect weighed_sample_of(350_000, [(17, 1)], [], -1) fails :bad_moisture
+  expect weighed_sample_of(350_000, [(17, 1), (17, 1)], []) fails :repeated_sieve(1)
+  expect weighed_sample_of(350_000, [(17, 1)], [("black", 3, 2)]) fails :bad_defect(0)
+  expect weighed_sample_of(350_000, [(17, 0)], []) fails :no_sound_beans
 }
 
 test "drying rounds the sound beans and each pile down, and keeps every bean" {
