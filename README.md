@@ -222,8 +222,8 @@ The proofs stop at these points:
   | 350 g, seven kinds, up to 80 beans of a kind | 10,262 | 88% | 0.212 g, or 0.06% of the lot |
   | Under 17 g, three kinds, up to 5 beans of a kind | 2,210 | 95% | 0.335 g |
 
-  Those samples are random. A search for the worst found one of 350 g, with a standard that counts
-  a stone as five defects, whose plan loses 1.964 g more than the lightest, or 0.56% of the lot.
+  Those samples are random. The worst that's known is one of 350 g with sticks, rocks and stones,
+  whose plan loses 2.400 g more than the lightest, or 0.69% of the lot.
 
 Plans take each defective bean to weigh the average of its kind, and the lot to be like its sample.
 They may have no safety margin, so weigh and grade the dried or sorted lot before you pay for it.

@@ -104,6 +104,12 @@ test "only the last grade can have no limits" {
   }
 }
 
+test "a limit that every lot meets is still a limit" {
+  standard = compile("grade A pays 24000 per kg\nmoisture 0% to 100%\ngrade B pays 20000 per kg")
+  sample = sample_of([(17, 350_000)], [], moisture: 1500)
+  expect quote(standard, sample, 500_000).payment == 12_000_000
+}
+
 // Returns the message for a line that comes after four good ones.
 fn mistake_in(line: Str) -> Text {
   start = "defect black counts 1/11 in primary\ngrade A pays 100 per kg\nmoisture 1% to 2%\n"

@@ -22,6 +22,25 @@ test "a sample gets one plan and one advice, in all 24 orders of its defects" {
   expect plan.quote.payment == 11_213_347
 }
 
+test "a tie between kinds goes by name" {
+  standard = compile("""
+    defect sour counts 1
+    defect black counts 1
+    grade A pays 24000 per kg
+      at most 8 defects per 350 g
+    grade B pays 20000 per kg
+    """)
+  sour = ("sour", 5, 750)
+  black = ("black", 5, 750)
+  sample = sample_of([(17, 348_500)], each([sour, black], [black, sour]))
+  appraisal = appraise(standard, sample, 500_000, 150_000)
+  expect appraisal.advice == Advice { upgrade: 0, gain: 1_834_568 }
+
+  plan = plan_at(appraisal, 0)
+  expect plan.pick_out.map(out => "{out.count} {out.name}").sorted() == ["0 sour", "3 black"]
+  expect plan.quote.payment == 11_984_568
+}
+
 const names: [Str; 6] = ["black", "sour", "stone", "shell", "broken", "insect"]
 
 // Worths and weights come from a few values, so that kinds often tie, and order could matter.

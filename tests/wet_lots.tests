@@ -180,6 +180,47 @@ test "a wet lot whose beans are a little too small is sieved" {
   expect plan.sample_milligrams_lost == 3_681 and plan.lot_grams_lost == 5_257
 }
 
+// These would be large enough with less than a milligram more on screen 17.
+const barely_too_small: List<(Int, Int)> = [(17, 315_000), (0, 35_001)]
+
+test "a sample that's under a milligram short can pass once it's dried" {
+  appraisal = with_dryer(sample_of(barely_too_small, [], 1290), a_b)
+  expect appraisal.advice == Advice { upgrade: 0, gain: 1_811_922 }
+
+  plan = plan_at(appraisal, 0)
+  expect plan.drying?.moisture == 1200 and not plan.takes_beans_out
+  expect plan.quote.payment == 11_877_264
+}
+
+test "at another moisture, that sample is still short once it's dried" {
+  appraisal = with_dryer(sample_of(barely_too_small, [], 1300), a_b)
+  expect appraisal.advice == Advice { upgrade: 0, gain: 1_643_154 }
+
+  plan = plan_at(appraisal, 0)
+  expect plan.drying?.moisture == 1200 and sieved_out(plan) == [0, 100]
+  expect plan.quote.payment == 11_860_200
+}
+
+test "a plan that dries can overshoot its grade, for a lot that has none" {
+  source = """
+    defect stone counts 5
+    grade A pays 24000 per kg
+      moisture 10% to 13%
+      at most 0 defects per 350 g
+    grade B pays 22000 per kg
+      moisture 10% to 12%
+      at most 4 defects per 350 g
+    """
+  appraisal = with_dryer(sample_of([(17, 349_000)], [("stone", 1, 1_000)], 1400), source)
+  expect appraisal.quote.grade is none
+  expect appraisal.advice == Advice { upgrade: 0, gain: 11_610_916 }
+
+  (a, b) = (plan_at(appraisal, 0), plan_at(appraisal, 1))
+  expect picked_out(a) == [1] and picked_out(b) == [1]
+  expect a.drying?.moisture == 1300 and a.quote.payment == 11_828_160
+  expect b.drying?.moisture == 1200 and b.quote.payment == 11_693_760 and b.quote.grade?.name == "A"
+}
+
 test "drying doesn't make beans large enough" {
   appraisal = with_dryer(sample_of([(17, 0), (0, 350_000)], [], 1400))
   expect appraisal.upgrades[0].outcome is :beans_too_small
