@@ -20,123 +20,42 @@ build library_test
 dist/library_test
 
 build station
-dist/station hosts/c/mirador.standard < hosts/c/lot.txt > dist/ticket.txt
-diff hosts/c/ticket.txt dist/ticket.txt
 
-# The whole weight can be on any line, or left out.
-for edit in '1{h;d}; $G' '/weighed/d'; do
-  sed "$edit" hosts/c/lot.txt | dist/station hosts/c/mirador.standard | diff hosts/c/ticket.txt -
-done
+# Each case below is a pipeline of its readings, the station with its standard, and a check.
 
-# Edits the readings with sed, and expects an exit status and some text in the output.
-standard=hosts/c/mirador.standard
-readings=hosts/c/lot.txt
-expect() {
-  status=0
-  output=$(sed "$1" "$readings" | dist/station "$standard" 2>&1) || status=$?
-  case "$status $output" in
-    "$2 "*"$3"*) ;;
-    *) echo "after '$1', expected $2 and '$3', but got $status and '$output'"; exit 1 ;;
+# Writes each reading on a line. An argument can hold several, with ", " between them.
+readings() { printf '%s\n' "$@" | sed 's/, /\n/g'; }
+
+# Runs the station, and passes on all that it prints and then its exit status.
+station() { dist/station "$@" 2>&1 && echo "exit 0" || echo "exit $?"; }
+
+mismatch() { printf "expected exit %s and '%s', but got:\n%s\n" "$@"; exit 1; }
+
+# Expects an exit status, and some text among what was printed.
+prints() {
+  got=$(cat)
+  case "$got" in
+    *"$2"*"exit $1") ;;
+    *) mismatch "$1" "$2" "$got" ;;
   esac
 }
 
-expect 's/sorting .*/sorting 1065499/' 0 "sort for Excelso, and gain 1 pesos"
-expect 's/sorting .*/sorting 1065500/' 0 "Advice: don't sort"
-expect 's/moisture .*/moisture 1201/' 0 "the coffee is too wet"
-expect 's/moisture .*/moisture 899/' 0 "500.000 kg with no grade"
-expect 's/moisture .*/moisture 999/' 0 "the coffee is too dry"
-expect '/shell/d' 0 "Sample: 349.370 g with 21 full defects"
-expect '/weighed/d; /shell/!{/defect/d}; s/shell .*/shell 2 180/' 0 "with 0 2/3 full"
-expect '/weighed/d; s/sieve 17 .*/sieve 17 0/' 0 "no beans are large enough"
-expect '/moisture/d' 1 "the moisture isn't between 0% and 100%"
-expect '/lot/d' 1 "the lot has to weigh from 0 to 1,000 tonnes"
-expect '/weighed/d; /sieve 15/d' 1 "the standard needs a reading for screen 15"
-expect 's/sieve 0 .*/sieve 0 -20/' 1 "sieve reading 4 has an impossible screen or weight"
-expect 's/black/blak/' 1 "the standard has no defect named 'blak'"
-expect 's/black/da\xf1ado/' 1 "defect reading 1 has a name that isn't UTF-8"
-expect 's/1120/11.2/' 1 "can't read '11.2' as a whole number"
+# Expects an exit status, and these lines with no others.
+prints_only() {
+  printf '%s\nexit %s\n' "$2" "$1" > dist/expected.txt
+  diff dist/expected.txt -
+}
 
-# A slip in the readings is caught by the whole weight, and only by that.
-no_stone='/stone/d; s/weighed .*/weighed 349400/'
-extra_zero='s/sieve 17 .*/&0/'
-expect "$no_stone" 0 "stands: 500.000 kg of Corriente at 20000 pays 10000000"
-expect "$no_stone; $extra_zero" 1 "add up to 1,987.400 g, but the whole sample weighed 349.400 g"
-expect "$no_stone; $extra_zero; /weighed/d" 0 "stands: 500.000 kg of Excelso at 22500 pays 11250000"
-expect '/defect/d; s/sieve 0 .*/sieve 0 900/' 1 "add up to 334.400 g"
-expect 's/sieve 17 .*/sieve 17 185500/' 0 "Sample: 353.500 g"
-expect 's/sieve 17 .*/sieve 17 178500/' 0 "Sample: 346.500 g"
-expect 's/sieve 17 .*/sieve 17 185501/' 1 "add up to 353.501 g"
-expect 's/sieve 17 .*/sieve 17 178499/' 1 "add up to 346.499 g"
-expect 's/weighed .*/weighed 0/' 1 "the whole sample weighed 0.000 g"
-expect 's/weighed .*/weighed -1/' 1 "the whole sample weighed -0.001 g"
-expect 's/weighed .*/weighed 9223372036854775807/' 1 "weighed 9,223,372,036,854,775.807 g"
-expect 's/weighed .*/weighed -9223372036854775808/' 1 "weighed -9,223,372,036,854,775.808 g"
+readonly mirador=hosts/c/mirador.standard a_b=dist/a_b.standard a_b_c=dist/a_b_c.standard
 
-# That comes after the sample's other faults, and before any reason to refuse the lot.
-expect 's/weighed .*/weighed 1/; /sieve 15/p' 1 "sieve reading 3 repeats a screen"
-expect '/sieve 0/d' 1 "add up to 341.000 g"
-expect 's/weighed .*/weighed 1/; /lot/d; s/sorting .*/sorting -1/' 1 "weighed 0.001 g"
+cat > $a_b <<END
+grade A pays 24000 per kg
+  moisture 10% to 12%
+  at least 90% on screen 17
+grade B pays 20000 per kg
+END
 
-# The grower follows the ticket's plan for Excelso, and the clerk enters what's left. Its only margin
-# is the 78 mg that rounding took.
-picked='/weighed/d; /black/d; /stone/d; s/sour .*/sour 3 450/; s/lot .*/lot 491800/'
-expect "$picked; s/sieve 0 .*/sieve 0 5000/" 0 "stands: 491.800 kg of Excelso at 22500 pays 11065500"
-expect "$picked; s/sieve 0 .*/sieve 0 5078/" 0 "stands: 491.800 kg of Excelso at 22500 pays 11065500"
-expect "$picked; s/sieve 0 .*/sieve 0 5079/" 0 "stands: 491.800 kg of Corriente"
-
-# No reading is lost to a later one, or behind a zero byte.
-expect 's/moisture .*/moisture 1400\nmoisture 1120/' 1 "line 5 repeats 'moisture'"
-expect 's/defect black/\x00&/' 1 "line 9 isn't a reading"
-expect 's/lot 500/&\x00/' 1 "line 2 isn't a reading"
-
-# That goes for every sort of line, and wherever the zero byte is.
-at=0
-while read -r line; do
-  at=$((at + 1))
-  expect "${at}p" 1 "repeats"
-  for column in $(seq 0 ${#line}); do
-    expect "${at}s/^.\{$column\}/&\x00/" 1 "line $at isn't a reading"
-  done
-done < hosts/c/lot.txt
-
-# A lot with no reading for the pan is refused, and no ticket is printed.
-status=0
-sed '/weighed/d; /sorting/d; /defect/d; /sieve 0/d' hosts/c/lot.txt |
-  dist/station hosts/c/mirador.standard > dist/refusal.txt 2>&1 || status=$?
-echo "station: the standard needs a reading for the pan" | diff - dist/refusal.txt
-test "$status" = 1
-
-# A mistake in the standard is reported with its line, and no ticket is printed.
-sed 's/pays 22500/pays 24001/' hosts/c/mirador.standard > dist/bad.standard
-status=0
-dist/station dist/bad.standard < hosts/c/lot.txt > dist/refusal.txt 2>&1 || status=$?
-test "$status" = 1
-echo "station: dist/bad.standard:17: grades go from best to worst, but this pays more than 'Supremo'" |
-  diff - dist/refusal.txt
-
-# The example lot at 12.6%, at a station that has a dryer. At its own moisture, nothing changes.
-readings=hosts/c/wet_lot.txt
-dist/station "$standard" < "$readings" > dist/ticket.txt
-diff hosts/c/wet_ticket.txt dist/ticket.txt
-sed 's/moisture .*/moisture 1120/' "$readings" | dist/station "$standard" > dist/ticket.txt
-diff hosts/c/ticket.txt dist/ticket.txt
-expect '/drying/d' 0 "For Supremo:
-  the coffee is too wet
-For Excelso:
-  the coffee is too wet
-Advice: don't sort"
-
-bad_charge="a charge for drying has to be from 0 to 1,000,000,000 pesos"
-expect 's/drying .*/drying -1 3000/' 1 "$bad_charge"
-expect 's/drying .*/drying 50000 1000000001/; /weighed/d; /sieve 0/d' 1 "$bad_charge"
-expect 's/drying .*/drying -1 3000/; s/sorting .*/sorting -1/' 1 "the cost of sorting is negative"
-expect 's/drying .*/drying 50000/' 1 "line 4 isn't a reading"
-expect 's/drying .*/drying 50000 3k/' 1 "can't read '3k' as a whole number"
-expect '1s/^/drying 0 0\ndrying 0 0\n/' 1 "line 2 repeats 'drying'"
-
-# A lot that needs only drying.
-standard=dist/a_b_c.standard
-cat > "$standard" <<END
+cat > $a_b_c <<END
 defect black counts 1
 grade A pays 24000 per kg
   moisture 10% to 12%
@@ -147,8 +66,183 @@ grade B pays 22000 per kg
   at most 20 defects per 350 g
 grade C pays 18000 per kg
 END
-clean='/defect/d; /sieve 1[45]/d; s/sieve 17 .*/sieve 17 340000/; s/sieve 0 .*/sieve 0 10000/'
-expect "$clean; s/moisture .*/moisture 1400/" 0 "500.000 kg of C at 18000 pays 9000000
+
+# The beans of the example lot, hosts/c/lot.txt, for the cases that leave them as they are.
+readonly sieves="sieve 17 182000, sieve 15 121000, sieve 14 30500, sieve 0 9000"
+readonly primary_defects="defect black 6 840, defect sour 5 750, defect stone 1 600"
+readonly minor_defects="defect shell 7 630, defect broken 32 2280, defect insect 16 2400"
+readonly defects="$primary_defects, $minor_defects"
+
+# The examples' tickets, which go to standard output.
+dist/station $mirador < hosts/c/lot.txt > dist/ticket.txt
+diff hosts/c/ticket.txt dist/ticket.txt
+dist/station $mirador < hosts/c/wet_lot.txt > dist/ticket.txt
+diff hosts/c/wet_ticket.txt dist/ticket.txt
+
+# The whole weight can be on any line, or left out, and a dryer that isn't needed changes nothing.
+for last in "weighed 350000" "" "drying 50000 3000"; do
+  readings "lot 500000, sorting 150000, moisture 1120, $sieves, $defects, $last" |
+    station $mirador | prints_only 0 "$(cat hosts/c/ticket.txt)"
+done
+
+# The advice, and each reason to have no plan.
+readings "lot 500000, sorting 1065499, moisture 1120, $sieves, $defects" |
+  station $mirador | prints 0 "sort for Excelso, and gain 1 pesos"
+readings "lot 500000, sorting 1065500, moisture 1120, $sieves, $defects" |
+  station $mirador | prints 0 "Advice: don't sort"
+readings "lot 500000, moisture 1201, $sieves, $defects" |
+  station $mirador | prints 0 "the coffee is too wet"
+readings "lot 500000, moisture 899, $sieves, $defects" |
+  station $mirador | prints 0 "500.000 kg with no grade"
+readings "lot 500000, moisture 999, $sieves, $defects" |
+  station $mirador | prints 0 "the coffee is too dry"
+readings "lot 500000, moisture 1120" \
+  "sieve 17 0, sieve 15 121000, sieve 14 30500, sieve 0 9000, $defects" |
+  station $mirador | prints 0 "no beans are large enough"
+
+# A total of defects that's whole, and one that's under 1.
+readings "lot 500000, moisture 1120, $sieves" \
+  "$primary_defects, defect broken 32 2280, defect insect 16 2400" |
+  station $mirador | prints 0 "Sample: 349.370 g with 21 full defects"
+readings "lot 500000, moisture 1120, $sieves, defect shell 2 180" |
+  station $mirador | prints 0 "with 0 2/3 full"
+
+# Readings that are missing or wrong.
+readings "lot 500000, $sieves" |
+  station $mirador | prints 1 "the moisture isn't between 0% and 100%"
+readings "moisture 1120, $sieves" |
+  station $mirador | prints 1 "the lot has to weigh from 0 to 1,000 tonnes"
+readings "lot 500000, moisture 1120, sieve 17 182000, sieve 14 30500, sieve 0 9000" |
+  station $mirador | prints 1 "the standard needs a reading for screen 15"
+readings "lot 500000, moisture 1120, sieve 17 182000, sieve 15 121000, sieve 14 30500" |
+  station $mirador | prints_only 1 "station: the standard needs a reading for the pan"
+readings "lot 500000, moisture 1120" \
+  "sieve 17 182000, sieve 15 121000, sieve 14 30500, sieve 0 -20" |
+  station $mirador | prints 1 "sieve reading 4 has an impossible screen or weight"
+readings "lot 500000, moisture 1120, $sieves, defect blak 6 840" |
+  station $mirador | prints 1 "the standard has no defect named 'blak'"
+readings "lot 500000, moisture 1120, $sieves, defect $(printf 'da\361ado') 6 840" |
+  station $mirador | prints 1 "defect reading 1 has a name that isn't UTF-8"
+readings "lot 500000, moisture 11.2, $sieves" |
+  station $mirador | prints 1 "can't read '11.2' as a whole number"
+
+# A zero too many on screen 17 is caught by the whole weight, and only by that.
+readings "weighed 349400, lot 500000, moisture 1120" \
+  "sieve 17 182000, sieve 15 121000, sieve 14 30500, sieve 0 9000" \
+  "defect black 6 840, defect sour 5 750, $minor_defects" |
+  station $mirador | prints 0 "stands: 500.000 kg of Corriente at 20000 pays 10000000"
+readings "weighed 349400, lot 500000, moisture 1120" \
+  "sieve 17 1820000, sieve 15 121000, sieve 14 30500, sieve 0 9000" \
+  "defect black 6 840, defect sour 5 750, $minor_defects" |
+  station $mirador | prints 1 "add up to 1,987.400 g, but the whole sample weighed 349.400 g"
+readings "lot 500000, moisture 1120" \
+  "sieve 17 1820000, sieve 15 121000, sieve 14 30500, sieve 0 9000" \
+  "defect black 6 840, defect sour 5 750, $minor_defects" |
+  station $mirador | prints 0 "stands: 500.000 kg of Excelso at 22500 pays 11250000"
+
+# The whole weight also catches readings that are cut short.
+readings "weighed 350000, lot 500000, moisture 1120" \
+  "sieve 17 182000, sieve 15 121000, sieve 14 30500, sieve 0 900" |
+  station $mirador | prints 1 "add up to 334.400 g"
+
+# The readings may miss the whole weight by 1% of it, and no more.
+while read -r whole on_17 status text; do
+  readings "weighed $whole, lot 500000, moisture 1120" \
+    "sieve 17 $on_17, sieve 15 121000, sieve 14 30500, sieve 0 9000, $defects" |
+    station $mirador | prints "$status" "$text"
+done <<END
+350000               185500 0 Sample: 353.500 g
+350000               178500 0 Sample: 346.500 g
+350000               185501 1 add up to 353.501 g
+350000               178499 1 add up to 346.499 g
+0                    182000 1 the whole sample weighed 0.000 g
+-1                   182000 1 the whole sample weighed -0.001 g
+9223372036854775807  182000 1 weighed 9,223,372,036,854,775.807 g
+-9223372036854775808 182000 1 weighed -9,223,372,036,854,775.808 g
+END
+
+# A wrong weight comes after the sample's other faults, and before any reason to refuse the lot.
+readings "weighed 1, lot 500000, moisture 1120, sieve 17 182000, sieve 15 121000, sieve 15 121000" |
+  station $mirador | prints 1 "sieve reading 3 repeats a screen"
+readings "weighed 350000, lot 500000, moisture 1120" \
+  "sieve 17 182000, sieve 15 121000, sieve 14 30500, $defects" |
+  station $mirador | prints 1 "add up to 341.000 g"
+readings "weighed 1, sorting -1, moisture 1120, $sieves, $defects" |
+  station $mirador | prints 1 "weighed 0.001 g"
+
+# The grower follows the ticket's plan for Excelso, and the clerk enters what's left. Its only margin
+# is the 78 mg that rounding took.
+while read -r in_pan text; do
+  readings "lot 491800, moisture 1120" \
+    "sieve 17 182000, sieve 15 121000, sieve 14 30500, sieve 0 $in_pan" \
+    "defect sour 3 450, $minor_defects" |
+    station $mirador | prints 0 "$text"
+done <<END
+5000 stands: 491.800 kg of Excelso at 22500 pays 11065500
+5078 stands: 491.800 kg of Excelso at 22500 pays 11065500
+5079 stands: 491.800 kg of Corriente
+END
+
+# No reading is lost to a later one, or behind a zero byte, which @ stands for.
+readings "lot 500000, moisture 1400, moisture 1120, $sieves" |
+  station $mirador | prints 1 "line 3 repeats 'moisture'"
+readings "lot 500000, moisture 1120, @defect black 6 840, $sieves" | tr @ '\000' |
+  station $mirador | prints 1 "line 3 isn't a reading"
+readings "lot 500@000, moisture 1120, $sieves" | tr @ '\000' |
+  station $mirador | prints 1 "line 1 isn't a reading"
+
+# That goes for each line of the example lot, given twice, or with a zero byte at any column.
+at=0
+while read -r line; do
+  at=$((at + 1))
+  sed "${at}p" hosts/c/lot.txt | station $mirador | prints 1 "repeats"
+  for column in $(seq 0 ${#line}); do
+    sed "${at}s/^.\{$column\}/&\x00/" hosts/c/lot.txt |
+      station $mirador | prints 1 "line $at isn't a reading"
+  done
+done < hosts/c/lot.txt
+
+# A mistake in the standard is reported with its line, and no ticket is printed.
+cat > dist/bad.standard <<END
+# Comments and blank lines count as lines.
+
+grade Supremo pays 24000 per kg
+  moisture 10% to 12%
+grade Excelso pays 24001 per kg
+END
+station dist/bad.standard < hosts/c/lot.txt | prints_only 1 \
+  "station: dist/bad.standard:5: grades go from best to worst, but this pays more than 'Supremo'"
+
+# A wet lot at a station that has no dryer.
+readings "lot 500000, sorting 150000, moisture 1260, $sieves, $defects" |
+  station $mirador | prints 0 "For Supremo:
+  the coffee is too wet
+For Excelso:
+  the coffee is too wet
+Advice: don't sort"
+
+# A dryer's charges are checked after the cost of sorting, and before the pan is missed.
+readonly bad_charge="a charge for drying has to be from 0 to 1,000,000,000 pesos"
+readings "lot 500000, drying -1 3000, moisture 1260, $sieves" |
+  station $mirador | prints 1 "$bad_charge"
+readings "lot 500000, drying 50000 1000000001, moisture 1260" \
+  "sieve 17 182000, sieve 15 121000, sieve 14 30500" |
+  station $mirador | prints 1 "$bad_charge"
+readings "lot 500000, sorting -1, drying -1 3000, moisture 1260, $sieves" |
+  station $mirador | prints 1 "the cost of sorting is negative"
+
+# A dryer's line has two numbers, and is given once.
+readings "lot 500000, drying 50000, moisture 1260, $sieves" |
+  station $mirador | prints 1 "line 2 isn't a reading"
+readings "lot 500000, drying 50000 3k, moisture 1260, $sieves" |
+  station $mirador | prints 1 "can't read '3k' as a whole number"
+readings "drying 0 0, drying 0 0, lot 500000, moisture 1260, $sieves" |
+  station $mirador | prints 1 "line 2 repeats 'drying'"
+
+# A lot that needs only drying, and one that's too dry.
+readings "lot 500000, sorting 150000, drying 50000 3000" \
+  "moisture 1400, sieve 17 340000, sieve 0 10000" |
+  station $a_b_c | prints 0 "500.000 kg of C at 18000 pays 9000000
 For A:
   dry to 12.00%, which takes out 11.364 kg of water and costs 84092
   the sample loses 7.955 g, and the lot 11.364 kg
@@ -158,25 +252,22 @@ For B:
   the sample loses 4.023 g, and the lot 5.748 kg
   494.252 kg of B at 22000 pays 10873544
 Advice: dry for A, and gain 2643172 pesos after the cost of drying"
-expect "$clean; s/moisture .*/moisture 900/" 0 "Advice: don't dry or sort"
+readings "lot 500000, sorting 150000, drying 50000 3000" \
+  "moisture 900, sieve 17 340000, sieve 0 10000" |
+  station $a_b_c | prints 0 "Advice: don't dry or sort"
 
 # What's sieved out is given in tenths of a gram, unless a screen is emptied of some other weight.
-standard=dist/a_b.standard
-cat > "$standard" <<END
-grade A pays 24000 per kg
-  moisture 10% to 12%
-  at least 90% on screen 17
-grade B pays 20000 per kg
-END
-weighing() {
-  echo "$clean; s/weighed .*/weighed $(($1 + $2))/"
-  echo "s/sieve 17 .*/sieve 17 $1/; s/sieve 0 .*/sieve 0 $2/; s/moisture .*/moisture $3/"
-}
-expect "$(weighing 306000 44000 1100); /drying/d" 0 "sieve out 10.0 g from the pan"
-expect "$(weighing 306000 44001 1100); /drying/d" 0 "sieve out 10.1 g from the pan"
-expect "$(weighing 315000 35001 1100); /drying/d" 0 "sieve out 0.1 g from the pan"
-expect "$(weighing 90 40 1100); /drying/d" 0 "sieve out all 0.040 g from the pan"
-expect "$(weighing 300000 50000 1400)" 0 "For A:
+readings "lot 500000, moisture 1100, sieve 17 306000, sieve 0 44000" |
+  station $a_b | prints 0 "sieve out 10.0 g from the pan"
+readings "lot 500000, moisture 1100, sieve 17 306000, sieve 0 44001" |
+  station $a_b | prints 0 "sieve out 10.1 g from the pan"
+readings "lot 500000, moisture 1100, sieve 17 315000, sieve 0 35001" |
+  station $a_b | prints 0 "sieve out 0.1 g from the pan"
+readings "lot 500000, moisture 1100, sieve 17 90, sieve 0 40" |
+  station $a_b | prints 0 "sieve out all 0.040 g from the pan"
+readings "lot 500000, sorting 150000, drying 50000 3000" \
+  "moisture 1400, sieve 17 300000, sieve 0 50000" |
+  station $a_b | prints 0 "For A:
   dry to 12.00%, which takes out 11.364 kg of water and costs 84092
   sieve out 16.3 g from the pan
   the sample loses 24.255 g, and the lot 34.650 kg
@@ -184,7 +275,9 @@ expect "$(weighing 300000 50000 1400)" 0 "For A:
 Advice: dry and sort for A, and gain 934308 pesos after the cost of drying and sorting"
 
 # A wet lot whose beans are just large enough is only dried.
-expect "$(weighing 115000 35000 1290); s/weighed .*/sieve 18 200000/; s/lot .*/lot 50000/" 0 "For A:
+readings "lot 50000, sorting 150000, drying 50000 3000" \
+  "moisture 1290, sieve 18 200000, sieve 17 115000, sieve 0 35000" |
+  station $a_b | prints 0 "For A:
   dry to 12.00%, which takes out 0.512 kg of water and costs 51536
   the sample loses 3.580 g, and the lot 0.512 kg
   49.488 kg of A at 24000 pays 1187712
