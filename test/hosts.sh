@@ -202,6 +202,11 @@ while read -r line; do
   done
 done < hosts/c/lot.txt
 
+# The station has room for 100 defects, and needs a standard.
+seq -f "defect kind%g 1 150" 101 |
+  station $mirador | prints_only 1 "station: there are too many defects"
+station < hosts/c/lot.txt | prints_only 2 "station: usage: station STANDARD < READINGS"
+
 # A mistake in the standard is reported with its line, and no ticket is printed.
 cat > dist/bad.standard <<END
 # Comments and blank lines count as lines.
