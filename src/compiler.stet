@@ -1,8 +1,8 @@
 // Compiles the text of a buyer's standard. README.md describes the language.
 import ./defects { Kind, Table, is_name_in, max_denominator }
 import ./meaning {
-  are_good_lines, are_in_order, are_read_from, declares_lookalike, every_group_is_limited,
-  has_limit, has_limit_on, has_unused_group, has_written_defects, may_declare, is_as_written,
+  are_good_lines, are_in_order, are_read_from, declares_lookalike, every_group_is_limited, imposes,
+  any_limit_names, has_unused_group, has_written_defects, may_declare, is_as_written,
   joins_unused_group, last_grade_has_its_limits, may_follow, names_a_grade,
 }
 import ./names { Names, are_lookalikes }
@@ -95,7 +95,9 @@ fn check_groups(statements: [Statement]) fails BadStandard {
 
   var named = Set<Text>()
   for index, statement in statements {
-    invariant every name: Text { named.has(name) == has_limit_on(statements[..index], name) }
+    invariant every name: Text {
+      named.has(name) == any_limit_names(statements[..index], name)
+    }
 
     if statement is :defect_limit(limit) and limit.scope is :named(name) { named.add(name) }
   }
@@ -208,7 +210,7 @@ fn Draft.set_moisture(edit self, range: MoistureRange) fails Mistake {
 
   // A range that the grade already has came from a line above.
   prove if @grades.last() is some(last) and last.moisture is some(earlier) {
-    has_limit(last, :moisture(earlier))
+    imposes(last, :moisture(earlier))
   }
 
   edit grade = @grades.last() else fail Mistake { message: outside_grade }

@@ -39,7 +39,7 @@ pub spec fn has_written_grades(grades: [Grade], statements: [Statement]) -> Bool
 pub spec fn has_written_limits(grades: [Grade], statements: [Statement]) -> Bool {
   every at, statement in statements {
     if is_limit(statement) {
-      grades.get(rank_at(statements, at)) is some(grade) and has_limit(grade, statement)
+      grades.get(rank_at(statements, at)) is some(grade) and imposes(grade, statement)
     }
   }
 }
@@ -47,7 +47,7 @@ pub spec fn has_written_limits(grades: [Grade], statements: [Statement]) -> Bool
 pub spec fn has_no_other_limits(grades: [Grade], statements: [Statement]) -> Bool {
   every rank, grade in grades {
     every limit: Statement {
-      if has_limit(grade, limit) {
+      if imposes(grade, limit) {
         any at, statement in statements { statement == limit and rank_at(statements, at) == rank }
       }
     }
@@ -65,7 +65,8 @@ pub spec fn is_limit(statement: Statement) -> Bool {
   statement is :moisture(_) | :size_limit(_) | :defect_limit(_)
 }
 
-pub spec fn has_limit(grade: Grade, statement: Statement) -> Bool {
+// The statement is one of this grade's limits.
+pub spec fn imposes(grade: Grade, statement: Statement) -> Bool {
   match statement {
     :moisture(range) => grade.moisture == range
     :size_limit(limit) => grade.size_limits.has(limit)
@@ -97,7 +98,7 @@ pub spec fn has_unused_group(lines: [[u8]], at: Int) -> Bool {
 pub spec fn joins_unused_group(statements: [Statement], at: Int) -> Bool {
   statements.get(at) is some(:defect(_, kind))
     and kind.group is some(group)
-    and not has_limit_on(statements, group)
+    and not any_limit_names(statements, group)
 }
 
 pub proof fn every_group_is_limited(defects: Table, grades: [Grade], statements: [Statement]) {
@@ -107,7 +108,7 @@ pub proof fn every_group_is_limited(defects: Table, grades: [Grade], statements:
   claim limits_every_group(grades, defects)
 }
 
-pub spec fn has_limit_on(statements: [Statement], name: Str) -> Bool {
+pub spec fn any_limit_names(statements: [Statement], name: Str) -> Bool {
   any statement in statements {
     statement is :defect_limit(limit) and limit.scope == :named(name)
   }
@@ -151,9 +152,9 @@ pub proof fn last_grade_has_its_limits(defects: Table, grades: [Grade], statemen
   }
 
   last = grades.last() else return
-  prove if last.moisture is some(range) { has_limit(last, :moisture(range)) }
-  prove if last.size_limits.first() is some(limit) { has_limit(last, :size_limit(limit)) }
-  prove if last.defect_limits.first() is some(limit) { has_limit(last, :defect_limit(limit)) }
+  prove if last.moisture is some(range) { imposes(last, :moisture(range)) }
+  prove if last.size_limits.first() is some(limit) { imposes(last, :size_limit(limit)) }
+  prove if last.defect_limits.first() is some(limit) { imposes(last, :defect_limit(limit)) }
 }
 
 // A name stands for one kind or one group, and the kinds have a common denominator that's allowed.

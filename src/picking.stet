@@ -23,10 +23,10 @@ pub fn pick(sample: Sample, limits: [DefectLimit], defects: Table) -> Sample {
   claim is_reordering(result, pick_in_order(in_picking_order(sample, defects), limits, defects))
 
   // A tie goes to the first pile, so the piles are put in an order that the clerk has no say in.
-  sorted = in_picking_order(sample, defects)
-  left = pick_in_order(sorted, limits, defects)
+  ordered = in_picking_order(sample, defects)
+  left = pick_in_order(ordered, limits, defects)
   restored = in_order_of(sample, left)
-  proof reordering_keeps_a_picking(restored, sample, left, sorted, limits, defects)
+  proof reordering_keeps_a_picking(restored, sample, left, ordered, limits, defects)
   restored
 }
 

@@ -7,7 +7,7 @@ import ./proofs/lists { same_items_are_a_permutation }
 import ./quotes { LotGrams, Quote, a_quote_ignores_order, is_right_quote, quote_checked_lot }
 import ./samples {
   Sample, Sieve, SieveReading, drying_ignores_order, has_same_shares, held_weight, is_picked_from,
-  is_reordering, is_sieved_from, sound_weight, whole_weight,
+  is_reordering, holds_no_more_than, sound_weight, whole_weight,
 }
 import ./sieving {
   is_good_sieving, is_rounded_sieving, lacks_large_beans, sieve, sieving_ignores_the_piles,
@@ -220,7 +220,7 @@ spec fn is_sparing(left: Sample, sample: Sample, grade: Grade, standard: Standar
 
 spec fn is_sorted_from(left: Sample, sample: Sample) -> Bool {
   left.moisture == sample.moisture
-    and is_sieved_from(left.sieves, sample.sieves)
+    and holds_no_more_than(left.sieves, sample.sieves)
     and is_picked_from(left.piles, sample.piles)
 }
 

@@ -164,10 +164,10 @@ export fn Sample.new_weighed(
   }
 
   sample = Sample.new(moisture, sieves, defects)
-  readings = sample.milligrams()
-  difference = i128(readings) - whole_milligrams
+  total_milligrams = sample.milligrams()
+  difference = i128(total_milligrams) - whole_milligrams
   if max(difference, -difference) * 100 > whole_milligrams {
-    fail :wrong_weight(Weights { readings, weighed: whole_milligrams })
+    fail :wrong_weight(Weights { readings: total_milligrams, weighed: whole_milligrams })
   }
 
   sample
@@ -313,7 +313,7 @@ pub fn Sample.milligrams_held_by(self, screen: Screen) -> Int {
 }
 
 // The screens are the same, and none holds more than it did.
-pub spec fn is_sieved_from(kept: [Sieve], sieves: [Sieve]) -> Bool {
+pub spec fn holds_no_more_than(kept: [Sieve], sieves: [Sieve]) -> Bool {
   kept.size == sieves.size and every at in 0..sieves.size {
     kept[at].screen == sieves[at].screen and kept[at].milligrams <= sieves[at].milligrams
   }
@@ -330,7 +330,7 @@ pub fn Sample.keeping_largest(self, milligrams: Int) -> Sample {
   require 0 < milligrams <= @sound_milligrams()
 
   claim result.moisture == @moisture and result.piles == @piles
-  claim is_sieved_from(result.sieves, @sieves)
+  claim holds_no_more_than(result.sieves, @sieves)
   claim sound_weight(result.sieves) == milligrams
   claim every at, sieve in @sieves {
     result.sieves[at].milligrams == sieve.milligrams - weight_taken(@sieves, at, milligrams)
@@ -362,9 +362,9 @@ pub fn Sample.keeping_largest(self, milligrams: Int) -> Sample {
   Sample { ..self, sieves: kept }
 }
 
-proof fn sieving_adds_no_weight(kept: [Sieve], sieves: [Sieve]) {
-  about is_sieved_from(kept, sieves)
-  claim if is_sieved_from(kept, sieves) {
+proof fn lighter_screens_weigh_no_more(kept: [Sieve], sieves: [Sieve]) {
+  about holds_no_more_than(kept, sieves)
+  claim if holds_no_more_than(kept, sieves) {
     sound_weight(kept) <= sound_weight(sieves)
       and every screen: Int { held_weight(kept, screen) <= held_weight(sieves, screen) }
   }
@@ -458,14 +458,14 @@ fn scale_sieves(sieves: [Sieve], milligrams: Int) -> List<Sieve> {
   proved require sieves.size <= max_readings and is_stacked(sieves)
   proved require 0 < milligrams <= sound_weight(sieves)
 
-  claim is_sieved_from(result, sieves) and sound_weight(result) == milligrams
+  claim holds_no_more_than(result, sieves) and sound_weight(result) == milligrams
   claim has_same_shares(result, sieves)
 
   sound = sieves.sum(sieve => sieve.milligrams)
   var scaled = List<Sieve>(), held = 0, scaled_held = 0
   for at, sieve in sieves {
     invariant held == sound_weight(sieves[..at]) and scaled_held == sound_weight(scaled)
-    invariant is_sieved_from(scaled, sieves[..at])
+    invariant holds_no_more_than(scaled, sieves[..at])
     invariant is_same_share(scaled_held, milligrams, held, sound)
     invariant every screen: Int {
       is_same_share(
@@ -484,9 +484,9 @@ fn scale_sieves(sieves: [Sieve], milligrams: Int) -> List<Sieve> {
     }
 
     held += sieve.milligrams
-    share = Int((i128(held) * milligrams + sound - 1) / sound)
-    scaled.push(Sieve { screen: sieve.screen, milligrams: share - scaled_held })
-    scaled_held = share
+    milligrams_so_far = Int((i128(held) * milligrams + sound - 1) / sound)
+    scaled.push(Sieve { screen: sieve.screen, milligrams: milligrams_so_far - scaled_held })
+    scaled_held = milligrams_so_far
   }
 
   scaled
@@ -519,7 +519,7 @@ pub spec fn can_be_dried(sample: Sample, moisture: Int) -> Bool {
 // The screens, the piles and their counts are the same. The sound beans as a whole have lost just
 // their water, and so has each pile.
 pub spec fn is_dried_from(dried: Sample, wet: Sample) -> Bool {
-  is_sieved_from(dried.sieves, wet.sieves)
+  holds_no_more_than(dried.sieves, wet.sieves)
     and is_dried_weight(
       sound_weight(dried.sieves),
       sound_weight(wet.sieves),

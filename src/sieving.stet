@@ -1,6 +1,6 @@
 // Works out how much of the smallest beans to sieve out, to meet a grade's size limits.
 import ./samples {
-  Sample, Sieve, held_weight, is_sieved_from, sound_weight, weight_taken, whole_share,
+  Sample, Sieve, held_weight, holds_no_more_than, sound_weight, weight_taken, whole_share,
 }
 import ./standards { SizeLimit, satisfies_size }
 
@@ -9,7 +9,7 @@ const tenth_of_a_gram = 100
 
 // Sieving could leave `kept`, which still has some beans and meets every limit.
 pub spec fn is_good_sieving(kept: [Sieve], sieves: [Sieve], limits: [SizeLimit]) -> Bool {
-  is_sieved_from(kept, sieves)
+  holds_no_more_than(kept, sieves)
     and sound_weight(kept) > 0
     and every limit in limits { satisfies_size(kept, limit) }
 }
@@ -30,7 +30,7 @@ spec fn is_least_sieving(least: [Sieve], sieves: [Sieve], limits: [SizeLimit]) -
 
 // Each screen loses what the least sieving takes from it, rounded up.
 pub spec fn is_rounded_sieving(kept: [Sieve], sieves: [Sieve], limits: [SizeLimit]) -> Bool {
-  is_sieved_from(kept, sieves) and any least: [Sieve] {
+  holds_no_more_than(kept, sieves) and any least: [Sieve] {
     is_least_sieving(least, sieves, limits) and is_rounded_from(kept, least, sieves)
   }
 }

@@ -86,14 +86,14 @@ fn grade(words: [Str], price: PesosPerKg) -> Statement fails Mistake {
     fail Mistake { message: "each grade needs a line of its own" }
   }
 
-  if has_limit_in(words) {
+  if name_hides_a_limit(words) {
     fail Mistake { message: "this grade's name has a limit in it, which needs a line of its own" }
   }
 
   :grade(name, price)
 }
 
-fn has_limit_in(words: [Str]) -> Bool {
+fn name_hides_a_limit(words: [Str]) -> Bool {
   claim result == mentions_a_limit(words)
 
   for at, word in words {
