@@ -151,6 +151,16 @@ test mistake_in {
   "price 5"                          => "expected 'defect', 'grade', 'moisture', 'at least' or 'at most'"
 }
 
+// Each of these defects has several mistakes, and gets the message for the first that's checked.
+test mistake_in {
+  "defect primary counts 1 in black"   => "'primary' is already declared"
+  "defect Black counts 1 in black"     => "'black' is a defect, so it can't be a group"
+  "defect Black counts 1 in Black"     => "'Black' is a defect, so it can't be a group"
+  "defect Black counts 1 in BLACK"     => "'BLACK' looks like a defect above, but isn't typed the same way"
+  "defect Primary counts 1 in primary" => "'primary' looks like its defect, but isn't typed the same way"
+  "defect Black counts 1/99991"        => "'Black' looks like a defect above, but isn't typed the same way"
+}
+
 test "a standard needs a grade above its limits" {
   expect compile("") fails BadStandard { message: "the standard has no grades", .. }
 
