@@ -5,7 +5,7 @@ import ./meaning {
   any_limit_names, has_unused_group, has_written_defects, may_declare, is_as_written,
   joins_unused_group, last_grade_has_its_limits, may_follow, names_a_grade,
 }
-import ./names { Names, are_lookalikes }
+import ./names { LookIndex, are_lookalikes }
 import ./standards {
   DefectLimit, Grade, MoistureRange, PesosPerKg, SizeLimit, Standard, has_no_lookalikes,
   limits_all_but_the_last, prices_never_rise,
@@ -16,12 +16,13 @@ import ./wording { says }
 // The first mistake in a standard. Lines count from 1.
 pub data BadStandard { line: Int, message: Text }
 
-// What the lines so far have declared.
-type Draft { defects: Table, names: Names, grades: List<Grade> }
+// What the lines so far have declared. `defects` says which kinds and groups there are. `looks` is
+// only an index of their names, so that a new name needn't be compared with each earlier one.
+type Draft { defects: Table, looks: LookIndex, grades: List<Grade> }
   claim prices_never_rise(@grades)
   claim limits_all_but_the_last(@grades)
   claim has_no_lookalikes(@defects)
-  claim every name: Text { @names.has(name) == is_name_in(name, @defects) }
+  claim every name: Text { @looks.has(name) == is_name_in(name, @defects) }
 
 // Compiles a standard from its UTF-8 text. Any bytes are safe to pass.
 export fn compile(source: [u8]) -> Standard fails BadStandard {
@@ -55,7 +56,7 @@ export fn compile(source: [u8]) -> Standard fails BadStandard {
   }
 
   lines = source.split('\n').list()
-  var draft = Draft { defects: Table(), names: Names(), grades: [] }
+  var draft = Draft { defects: Table(), looks: LookIndex(), grades: [] }
   var above = List<Statement>()
   for index, line in lines {
     invariant are_read_from(above, lines[..index])
@@ -135,29 +136,26 @@ fn Draft.add_kind(edit self, name: Str, kind: Kind) fails Mistake {
     if has_written_defects(old @defects, above) { succeeds == may_declare(name, kind, above) }
   }
 
-  if @is_declared(name) { fail Mistake { message: "'{name}' is already declared" } }
-  if kind.group is some(group) and (group == name or @defects.kinds.has(group)) {
-    fail Mistake { message: "'{group}' is a defect, so it can't be a group" }
-  }
-
-  if kind.group is some(group) {
-    @check_look(group)
-    if are_lookalikes(group, name) {
-      fail Mistake { message: "'{group}' looks like its defect, but isn't typed the same way" }
-    }
-  }
-
+  if @defects.has_name(name) { fail Mistake { message: "'{name}' is already declared" } }
+  if kind.group is some(group) { @check_group_name(group, name) }
   @check_look(name)
   if not @defects.add(name, kind) {
     fail Mistake { message: "the defects' common denominator is over {max_denominator}" }
   }
 
-  @names.add(name)
-  if kind.group is some(group) { @names.add(group) }
+  @looks.add(name)
+  if kind.group is some(group) { @looks.add(group) }
 }
 
-fn Draft.is_declared(self, name: Str) -> Bool {
-  @defects.kinds.has(name) or @defects.has_group(name)
+fn Draft.check_group_name(self, group: Str, member: Str) fails Mistake {
+  if group == member or @defects.kinds.has(group) {
+    fail Mistake { message: "'{group}' is a defect, so it can't be a group" }
+  }
+
+  @check_look(group)
+  if are_lookalikes(group, member) {
+    fail Mistake { message: "'{group}' looks like its defect, but isn't typed the same way" }
+  }
 }
 
 // A limit on one of two names that look alike wouldn't count the other's defects.
@@ -166,7 +164,7 @@ fn Draft.check_look(self, name: Str) fails Mistake {
     if has_written_defects(@defects, above) { fails == declares_lookalike(above, name) }
   }
 
-  if @names.lookalike_of(name) is some(other) {
+  if @looks.lookalike_of(name) is some(other) {
     what = if @defects.kinds.has(other) { "defect" } else { "group" }
     fail Mistake { message: "'{name}' looks like a {what} above, but isn't typed the same way" }
   }
@@ -227,7 +225,7 @@ fn Draft.add_size_limit(edit self, limit: SizeLimit) fails Mistake {
 }
 
 fn Draft.add_defect_limit(edit self, limit: DefectLimit) fails Mistake {
-  if limit.scope is :named(name) and not @is_declared(name) {
+  if limit.scope is :named(name) and not @defects.has_name(name) {
     fail Mistake { message: "no defect or group above is named '{name}'" }
   }
 

@@ -82,6 +82,8 @@ fn least_common_multiple(a: Denominator, b: Denominator) -> Int {
   a * (b / b.gcd(a))
 }
 
+pub fn Table.has_name(self, name: Str) -> Bool { @kinds.has(name) or @has_group(name) }
+
 pub fn Table.has_group(self, name: Str) -> Bool { @kinds.any((_, kind) => kind.group == name) }
 
 // Returns the parts that one bean of this kind counts for, which is 0 if it's outside the scope.

@@ -17,22 +17,22 @@ fn look_of(name: Str) -> Text {
 
 pub fn are_lookalikes(a: Str, b: Str) -> Bool { a != b and look_of(a) == look_of(b) }
 
-// A set of names, no two of which look alike.
-pub type Names { by_look: Map<Text, Text> }
+// Finds a name by its look. No two of its names look alike.
+pub type LookIndex { by_look: Map<Text, Text> }
   claim every look, name in @by_look { look_of(name) == look }
 
-pub fn Names.new() -> Names {
+pub fn LookIndex.new() -> LookIndex {
   claim every name: Text { not result.has(name) }
 
-  Names { by_look: Map() }
+  LookIndex { by_look: Map() }
 }
 
-pub spec fn Names.has(self, name: Str) -> Bool {
+pub spec fn LookIndex.has(self, name: Str) -> Bool {
   opaque
   any _, known in @by_look { known == name }
 }
 
-pub fn Names.lookalike_of(self, name: Str) -> read Text? {
+pub fn LookIndex.lookalike_of(self, name: Str) -> read Text? {
   claim if result is some(other) { @has(other) and are_lookalikes(name, other) }
   claim every other: Text {
     if @has(other) and are_lookalikes(name, other) { result is not none }
@@ -41,7 +41,7 @@ pub fn Names.lookalike_of(self, name: Str) -> read Text? {
   if @by_look.get(look_of(name)) is some(other) and other != name { other } else { none }
 }
 
-pub fn Names.add(edit self, name: Str) {
+pub fn LookIndex.add(edit self, name: Str) {
   proved require every other: Text { not (@has(other) and are_lookalikes(name, other)) }
 
   claim every other: Text { @has(other) == (other == name or (old self).has(other)) }
