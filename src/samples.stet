@@ -1,6 +1,6 @@
 // A sample as it lies on the station's table. The defective beans have been picked into a pile for
 // each kind, and the sound ones have been shaken through a stack of sieves.
-part proofs/sample_order
+part samples/readings, samples/refusals, proofs/sample_order
 
 import ./proofs/lists { same_items_are_a_permutation }
 
@@ -19,47 +19,6 @@ pub const pan = 0
 // A share is in hundredths of a percent, so 1150 is 11.5%.
 pub const whole_share = 10_000
 pub type Share = Int where 0 <= it <= whole_share
-
-// The sound beans that stayed on one screen, after passing through the larger ones. The pan is
-// screen 0.
-pub data SieveReading { screen: Int, milligrams: Int }
-
-// The beans that have one kind of defect, and what they weigh together. The name is in UTF-8.
-pub data DefectReading { name: [u8], count: Int, milligrams: Int }
-
-// Why readings were refused. A number is the position of the reading in its list, from 0.
-pub type BadSample =
-  | bad_moisture
-  | too_many_readings
-  | bad_sieve(Size)
-  | repeated_sieve(Size)
-  | bad_defect(Size)
-  | repeated_defect(Size)
-  | no_sound_beans
-  | bad_name(Size)
-  | wrong_weight(Weights)
-
-// In milligrams, what a sample's readings add up to, and what it weighed before it was split.
-pub data Weights { readings: Int, weighed: Int }
-
-export fn BadSample.message(self) -> Text {
-  match self {
-    :bad_moisture => "the moisture isn't between 0% and 100%"
-    :too_many_readings => "there are more than {max_readings} readings in a list"
-    :bad_sieve(at) => "sieve reading {at + 1} has an impossible screen or weight"
-    :repeated_sieve(at) => "sieve reading {at + 1} repeats a screen"
-    :bad_defect(at) => "defect reading {at + 1} has an impossible count or weight"
-    :repeated_defect(at) => "defect reading {at + 1} repeats a name"
-    :no_sound_beans => "there are no sound beans on the sieves"
-    :bad_name(at) => "defect reading {at + 1} has a name that isn't UTF-8"
-    :wrong_weight(weights) => "the readings add up to {in_grams(weights.readings)} g, but the whole"
-      + " sample weighed {in_grams(weights.weighed)} g"
-  }
-}
-
-type Grams = Decimal(3)
-
-fn in_grams(milligrams: Int) -> Text { Grams.units(milligrams).text().with_commas() }
 
 // These two are readings that have been checked. The readings themselves have plain Ints and bytes,
 // because a value outside its type would stop the C program, and a scale or a clerk can give any.
@@ -106,186 +65,6 @@ pub spec fn held_weight(sieves: [Sieve], screen: Int) -> Int {
 
 pub spec fn whole_weight(sample: Sample) -> Int {
   sound_weight(sample.sieves) + sample.piles.sum(pile => pile.milligrams)
-}
-
-// Checks the station's readings, which may come in any order. `moisture` is in hundredths of a
-// percent. Each bean belongs to one reading, and a kind of defect that wasn't found can be left
-// out.
-export fn Sample.new(moisture: Int, sieves: [SieveReading], defects: [DefectReading]) -> Sample
-    fails BadSample {
-  // **True reasons.** Good readings are never refused, and a refusal names a real fault.
-  claim succeeds == are_good_readings(moisture, sieves, defects)
-  claim if fails bad { is_fault_in(bad, moisture, sieves, defects) }
-
-  // The sample is just what was read.
-  claim if succeeds {
-    result.moisture == moisture
-      and is_permutation(result.sieves, check_sieves(sieves))
-      and result.piles == check_defects(defects)
-  }
-
-  share = Share.of(moisture) else fail :bad_moisture
-  if sieves.size > max_readings or defects.size > max_readings { fail :too_many_readings }
-
-  stack = check_sieves(sieves).sorted_by(sieve => -sieve.screen)
-  piles = check_defects(defects)
-  if stack.sum(sieve => sieve.milligrams) == 0 { fail :no_sound_beans }
-  Sample { moisture: share, sieves: stack, piles }
-}
-
-// As `Sample.new`, for a station that weighed the whole sample before it was split. The
-// readings are also refused if their total differs from that weight by more than 1% of it.
-export fn Sample.new_weighed(
-  moisture: Int,
-  sieves: [SieveReading],
-  defects: [DefectReading],
-  whole_milligrams: Int,
-) -> Sample fails BadSample {
-  spec total = sieves.sum(sieve => sieve.milligrams) + defects.sum(defect => defect.milligrams)
-
-  // **Whole weight.** The sample that's graded weighs from 99% to 101% of what was given.
-  claim if succeeds { is_within_1_percent(whole_weight(result), whole_milligrams) }
-
-  // The weight changes nothing else.
-  claim if succeeds { result == Sample.new(moisture, sieves, defects) }
-
-  // **True reasons.** Any other fault comes first.
-  claim succeeds
-    == (are_good_readings(moisture, sieves, defects)
-      and is_within_1_percent(total, whole_milligrams))
-  claim if fails bad {
-    if are_good_readings(moisture, sieves, defects) {
-      bad is :wrong_weight(weights)
-        and weights.readings == total
-        and weights.weighed == whole_milligrams
-    } else {
-      is_fault_in(bad, moisture, sieves, defects)
-    }
-  }
-
-  sample = Sample.new(moisture, sieves, defects)
-  total_milligrams = sample.milligrams()
-  difference = i128(total_milligrams) - whole_milligrams
-  if max(difference, -difference) * 100 > whole_milligrams {
-    fail :wrong_weight(Weights { readings: total_milligrams, weighed: whole_milligrams })
-  }
-
-  sample
-}
-
-spec fn is_within_1_percent(total: Int, weighed: Int) -> Bool {
-  99 * weighed <= 100 * total <= 101 * weighed
-}
-
-// These give NOTES.md's numbers again, so that a change to one of the code's limits is noticed.
-pub spec fn are_good_readings(
-  moisture: Int,
-  sieves: [SieveReading],
-  defects: [DefectReading],
-) -> Bool {
-  0 <= moisture <= 10_000
-    and sieves.size <= 100
-    and defects.size <= 100
-    and are_good_sieves(sieves)
-    and are_good_defects(defects)
-    and any sieve in sieves { sieve.milligrams > 0 }
-}
-
-spec fn are_good_sieves(sieves: [SieveReading]) -> Bool {
-  every at, sieve in sieves { is_possible_sieve(sieve) and not repeats_screen(sieves, at) }
-}
-
-spec fn are_good_defects(defects: [DefectReading]) -> Bool {
-  every at, defect in defects {
-    is_utf8(defect.name) and is_possible_defect(defect) and not repeats_name(defects, at)
-  }
-}
-
-spec fn is_possible_sieve(sieve: SieveReading) -> Bool {
-  0 <= sieve.screen <= 64 and 0 <= sieve.milligrams <= 100_000_000
-}
-
-spec fn is_possible_defect(defect: DefectReading) -> Bool {
-  (defect.count == 0 and defect.milligrams == 0)
-    or (1 <= defect.count <= 100_000 and defect.count <= defect.milligrams <= 100_000_000)
-}
-
-spec fn repeats_screen(sieves: [SieveReading], at: Int) -> Bool {
-  any earlier in 0..at { sieves[earlier].screen == sieves[at].screen }
-}
-
-spec fn repeats_name(defects: [DefectReading], at: Int) -> Bool {
-  any earlier in 0..at { defects[earlier].name == defects[at].name }
-}
-
-pub spec fn is_fault_in(
-  bad: BadSample,
-  moisture: Int,
-  sieves: [SieveReading],
-  defects: [DefectReading],
-) -> Bool {
-  match bad {
-    :bad_moisture => not 0 <= moisture <= 10_000
-    :too_many_readings => sieves.size > 100 or defects.size > 100
-    :bad_sieve(_) | :repeated_sieve(_) => is_sieve_fault(bad, sieves)
-    :bad_name(_) | :bad_defect(_) | :repeated_defect(_) => is_defect_fault(bad, defects)
-    :no_sound_beans => every sieve in sieves { sieve.milligrams == 0 }
-    :wrong_weight(_) => false
-  }
-}
-
-spec fn is_sieve_fault(bad: BadSample, sieves: [SieveReading]) -> Bool {
-  (bad is :bad_sieve(at) and at < sieves.size and not is_possible_sieve(sieves[at]))
-    or (bad is :repeated_sieve(at) and at < sieves.size and repeats_screen(sieves, at))
-}
-
-spec fn is_defect_fault(bad: BadSample, defects: [DefectReading]) -> Bool {
-  (bad is :bad_defect(at) and at < defects.size and not is_possible_defect(defects[at]))
-    or (bad is :bad_name(at) and at < defects.size and not is_utf8(defects[at].name))
-    or (bad is :repeated_defect(at) and at < defects.size and repeats_name(defects, at))
-}
-
-fn check_sieves(readings: [SieveReading]) -> List<Sieve> fails BadSample {
-  claim succeeds == are_good_sieves(readings)
-  claim if fails bad { is_sieve_fault(bad, readings) }
-  claim if succeeds {
-    result.size == readings.size and every at, sieve in result {
-      sieve.screen == readings[at].screen and sieve.milligrams == readings[at].milligrams
-    }
-  }
-
-  var sieves = List<Sieve>()
-  for at, reading in readings {
-    screen = Screen.of(reading.screen) else fail :bad_sieve(at)
-    milligrams = Milligrams.of(reading.milligrams) else fail :bad_sieve(at)
-    if sieves.any(sieve => sieve.screen == screen) { fail :repeated_sieve(at) }
-    sieves.push(Sieve { screen, milligrams })
-  }
-
-  sieves
-}
-
-fn check_defects(readings: [DefectReading]) -> List<Pile> fails BadSample {
-  claim succeeds == are_good_defects(readings)
-  claim if fails bad { is_defect_fault(bad, readings) }
-  claim if succeeds {
-    result.size == readings.size and every at, pile in result {
-      readings[at]
-        == DefectReading { name: pile.name, count: pile.count, milligrams: pile.milligrams }
-    }
-  }
-
-  var piles = List<Pile>()
-  for at, reading in readings {
-    name = reading.name.utf8() else fail :bad_name(at)
-    count = Count.of(reading.count) else fail :bad_defect(at)
-    milligrams = Milligrams.of(reading.milligrams) else fail :bad_defect(at)
-    if not is_possible_pile(count, milligrams) { fail :bad_defect(at) }
-    if piles.any(pile => pile.name == name) { fail :repeated_defect(at) }
-    piles.push(Pile { name, count, milligrams })
-  }
-
-  piles
 }
 
 pub fn Sample.has_reading(self, screen: Screen) -> Bool {
