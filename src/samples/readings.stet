@@ -15,7 +15,7 @@ export fn Sample.new(moisture: Int, sieves: [SieveReading], defects: [DefectRead
     fails BadSample {
   // **True reasons.** Good readings are never refused, and a refusal names a real fault.
   claim succeeds == are_good_readings(moisture, sieves, defects)
-  claim if fails bad { is_fault_in(bad, moisture, sieves, defects) }
+  claim if fails bad { is_fault_in(bad, moisture, sieves, defects, none) }
 
   // The sample is just what was read.
   claim if succeeds {
@@ -41,36 +41,30 @@ export fn Sample.new_weighed(
   defects: [DefectReading],
   whole_milligrams: Int,
 ) -> Sample fails BadSample {
-  spec total = sieves.sum(sieve => sieve.milligrams) + defects.sum(defect => defect.milligrams)
-
   // **Whole weight.** The sample that's graded weighs from 99% to 101% of what was given.
   claim if succeeds { is_within_1_percent(whole_weight(result), whole_milligrams) }
 
   // The weight changes nothing else.
   claim if succeeds { result == Sample.new(moisture, sieves, defects) }
 
-  // **True reasons.** Any other fault comes first.
+  // **True reasons.**
   claim succeeds
     == (are_good_readings(moisture, sieves, defects)
-      and is_within_1_percent(total, whole_milligrams))
+      and is_within_1_percent(total_weight(sieves, defects), whole_milligrams))
   claim if fails bad {
-    if are_good_readings(moisture, sieves, defects) {
-      bad is :wrong_weight(weights)
-        and weights.readings == total
-        and weights.weighed == whole_milligrams
-    } else {
-      is_fault_in(bad, moisture, sieves, defects)
-    }
+    is_fault_in(bad, moisture, sieves, defects, whole_milligrams)
   }
 
   sample = Sample.new(moisture, sieves, defects)
-  total_milligrams = sample.milligrams()
+  check_weight(sample.milligrams(), whole_milligrams)
+  sample
+}
+
+fn check_weight(total_milligrams: Int, whole_milligrams: Int) fails BadSample {
   difference = i128(total_milligrams) - whole_milligrams
   if max(difference, -difference) * 100 > whole_milligrams {
     fail :wrong_weight(Weights { readings: total_milligrams, weighed: whole_milligrams })
   }
-
-  sample
 }
 
 fn check_sieves(readings: [SieveReading]) -> List<Sieve> fails BadSample {
@@ -157,15 +151,21 @@ spec fn repeats_name(defects: [DefectReading], at: Int) -> Bool {
   any earlier in 0..at { defects[earlier].name == defects[at].name }
 }
 
+spec fn total_weight(sieves: [SieveReading], defects: [DefectReading]) -> Int {
+  sieves.sum(sieve => sieve.milligrams) + defects.sum(defect => defect.milligrams)
+}
+
 spec fn is_within_1_percent(total: Int, weighed: Int) -> Bool {
   99 * weighed <= 100 * total <= 101 * weighed
 }
 
+// `weighed` is the whole weight, if one was given.
 pub spec fn is_fault_in(
   bad: BadSample,
   moisture: Int,
   sieves: [SieveReading],
   defects: [DefectReading],
+  weighed: Int?,
 ) -> Bool {
   match bad {
     :bad_moisture => not 0 <= moisture <= 10_000
@@ -173,7 +173,11 @@ pub spec fn is_fault_in(
     :bad_sieve(_) | :repeated_sieve(_) => is_sieve_fault(bad, sieves)
     :bad_name(_) | :bad_defect(_) | :repeated_defect(_) => is_defect_fault(bad, defects)
     :no_sound_beans => every sieve in sieves { sieve.milligrams == 0 }
-    :wrong_weight(_) => false
+    // Any other fault comes first.
+    :wrong_weight(weights) => are_good_readings(moisture, sieves, defects)
+      and weights.readings == total_weight(sieves, defects)
+      and weighed == weights.weighed
+      and not is_within_1_percent(weights.readings, weights.weighed)
   }
 }
 
