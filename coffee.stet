@@ -3,7 +3,7 @@
 part src/proofs/appraisal_order
 
 import ./src/compiler { compile }
-import ./src/dryers { Charge, Dryer }
+import ./src/drying as dryers { Charge, Dryer }
 import ./src/meaning { are_read_from, rank_at }
 import ./src/plans {
   Outcome, Plan, a_plan_adds_no_coffee, are_alike, is_right_outcome, plan_for,

@@ -1,13 +1,15 @@
 // Plans the drying and sorting that would lift a lot to one grade.
 part proofs/outcomes, proofs/plan_order
 
-import ./dryers { Dryer, Drying, is_right_drying }
+import ./drying as dryers {
+  Dryer, Drying, dry, drying_ignores_order, has_same_shares, is_right_drying,
+}
 import ./picking { has_none_to_spare, pick, picking_ignores_order }
 import ./proofs/lists { same_items_are_a_permutation }
 import ./quotes { LotGrams, Quote, a_quote_ignores_order, is_right_quote, quote_checked_lot }
 import ./samples {
-  Sample, Sieve, SieveReading, drying_ignores_order, has_same_shares, held_weight, is_picked_from,
-  is_reordering, holds_no_more_than, sound_weight, whole_weight,
+  Sample, Sieve, SieveReading, held_weight, is_picked_from, is_reordering, holds_no_more_than,
+  sound_weight, whole_weight,
 }
 import ./sieving {
   is_good_sieving, is_rounded_sieving, lacks_large_beans, sieve, sieving_ignores_the_piles,
@@ -57,7 +59,7 @@ pub fn plan_for(
   if dryer is some(station_dryer)
       and standard.grades[rank].moisture is some(range)
       and sample.moisture > range.wettest {
-    dried = sample.dried_to(range.wettest) else return :too_wet
+    dried = dry(sample, range.wettest) else return :too_wet
     proof large_beans_stay_large(dried, sample, standard.grades[rank])
     drying = station_dryer.drying(sample, dried, lot_grams)
     return plan_sorting(standard, rank, dried, lot_grams - drying.lot_grams_lost, drying)
@@ -143,7 +145,7 @@ pub spec fn is_right_outcome(
   if dryer is some(station_dryer)
       and grade.moisture is some(range)
       and sample.moisture > range.wettest {
-    dried = sample.dried_to(range.wettest) else return outcome is :too_wet
+    dried = dry(sample, range.wettest) else return outcome is :too_wet
     :planned(plan) = outcome else return is_out_of_reach(outcome, dried, grade, standard)
     drying = plan.drying else return false
     dried_grams = lot_grams - drying.lot_grams_lost

@@ -28,7 +28,7 @@ pub data Pile { name: Text, count: Count, milligrams: Milligrams }
   where is_possible_pile(count, milligrams)
 
 // Beans that weighed nothing would make sorting look free.
-fn is_possible_pile(count: Int, milligrams: Int) -> Bool {
+pub fn is_possible_pile(count: Int, milligrams: Int) -> Bool {
   if count == 0 { milligrams == 0 } else { milligrams >= count }
 }
 
@@ -171,6 +171,18 @@ pub fn Pile.keeping(self, count: Count) -> Pile {
   Pile { name: @name, count, milligrams }
 }
 
+// Makes a sample of what drying or sieving leaves, which needs no checking as it runs.
+pub fn Sample.of_beans(
+  moisture: Share,
+  take sieves: List<Sieve>,
+  take piles: List<Pile>,
+) -> Sample {
+  proved require sieves.size <= max_readings and is_stacked(sieves) and sound_weight(sieves) > 0
+  proved require piles.size <= max_readings and piles.all_distinct(pile => pile.name)
+
+  Sample { moisture, sieves, piles }
+}
+
 pub fn Sample.with_pile(take self, at: Size, take pile: Pile) -> Sample {
   require at < @piles.size
   proved require pile.name == @piles[at].name
@@ -189,127 +201,4 @@ pub fn Sample.with_piles(self, take piles: List<Pile>) -> Sample {
   claim is_reordering(result, self) and result.piles == old piles
 
   Sample { moisture: @moisture, sieves: @sieves, piles }
-}
-
-// Returns what some coffee weighs once it's dried from one moisture to another, rounded down.
-pub fn dried_weight(weight: Int, from: Share, to: Share) -> Int {
-  require 0 <= weight <= max_readings * max_milligrams and to < from
-
-  claim is_dried_weight(result, weight, from, to) and 0 <= result <= weight
-
-  weight * (whole_share - from) / (whole_share - to)
-}
-
-// **Only water.** `dried` is the greatest weight that holds no more dry matter than there was.
-pub spec fn is_dried_weight(dried: Int, weight: Int, from: Int, to: Int) -> Bool {
-  dried * (10_000 - to) <= weight * (10_000 - from) < (dried + 1) * (10_000 - to)
-}
-
-// Returns the sample at a lower moisture, with each bean still on its screen or in its pile. That's
-// none if it would have no sound beans, or a defective bean under a milligram.
-pub fn Sample.dried_to(self, moisture: Share) -> Sample? {
-  require moisture < @moisture
-
-  claim (result is not none) == can_be_dried(self, moisture)
-  claim if result is some(dried) {
-    dried.moisture == moisture
-      and is_dried_from(dried, self)
-      and whole_weight(dried) <= whole_weight(self)
-      and dried.sieves == scale_sieves(@sieves, sound_weight(dried.sieves))
-  }
-
-  sound = dried_weight(@sound_milligrams(), @moisture, moisture)
-  if sound == 0 { return none }
-
-  var piles = List<Pile>()
-  for pile in @piles {
-    milligrams = dried_weight(pile.milligrams, @moisture, moisture)
-    if not is_possible_pile(pile.count, milligrams) { return none }
-    piles.push(Pile { ..pile, milligrams })
-  }
-
-  Sample { moisture, sieves: scale_sieves(@sieves, sound), piles }
-}
-
-// Shares a lower weight of sound beans among the screens. Rounding each screen on its own could
-// lower the share of large beans, and so make them miss a limit that they met.
-fn scale_sieves(sieves: [Sieve], milligrams: Int) -> List<Sieve> {
-  proved require sieves.size <= max_readings and is_stacked(sieves)
-  proved require 0 < milligrams <= sound_weight(sieves)
-
-  claim holds_no_more_than(result, sieves) and sound_weight(result) == milligrams
-  claim has_same_shares(result, sieves)
-
-  sound = sieves.sum(sieve => sieve.milligrams)
-  var scaled = List<Sieve>(), held = 0, scaled_held = 0
-  for at, sieve in sieves {
-    invariant held == sound_weight(sieves[..at]) and scaled_held == sound_weight(scaled)
-    invariant holds_no_more_than(scaled, sieves[..at])
-    invariant is_same_share(scaled_held, milligrams, held, sound)
-    invariant every screen: Int {
-      is_same_share(
-        held_weight(scaled, screen),
-        milligrams,
-        held_weight(sieves[..at], screen),
-        sound,
-      )
-    }
-
-    // A screen that holds these beans also holds all that came before them.
-    prove every screen: Int {
-      if screen <= sieve.screen {
-        held_weight(sieves[..at], screen) == held and held_weight(scaled, screen) == scaled_held
-      }
-    }
-
-    held += sieve.milligrams
-    milligrams_so_far = Int((i128(held) * milligrams + sound - 1) / sound)
-    scaled.push(Sieve { screen: sieve.screen, milligrams: milligrams_so_far - scaled_held })
-    scaled_held = milligrams_so_far
-  }
-
-  scaled
-}
-
-// Each screen, together with those above it, holds the same share of the sound beans as it did.
-pub spec fn has_same_shares(dried: [Sieve], wet: [Sieve]) -> Bool {
-  every screen: Int {
-    is_same_share(
-      held_weight(dried, screen),
-      sound_weight(dried),
-      held_weight(wet, screen),
-      sound_weight(wet),
-    )
-  }
-}
-
-// `part` is the least weight that's as large a share of `whole` as `wet_part` is of `wet_whole`.
-spec fn is_same_share(part: Int, whole: Int, wet_part: Int, wet_whole: Int) -> Bool {
-  (part - 1) * wet_whole < wet_part * whole <= part * wet_whole
-}
-
-// The sound beans keep a milligram, and each pile keeps one for each of its beans.
-pub spec fn can_be_dried(sample: Sample, moisture: Int) -> Bool {
-  (before, after) = (10_000 - sample.moisture, 10_000 - moisture)
-  sound_weight(sample.sieves) * before >= after
-    and every pile in sample.piles { pile.milligrams * before >= pile.count * after }
-}
-
-// The screens, the piles and their counts are the same. The sound beans as a whole have lost just
-// their water, and so has each pile.
-pub spec fn is_dried_from(dried: Sample, wet: Sample) -> Bool {
-  holds_no_more_than(dried.sieves, wet.sieves)
-    and is_dried_weight(
-      sound_weight(dried.sieves),
-      sound_weight(wet.sieves),
-      wet.moisture,
-      dried.moisture,
-    )
-    and has_same_shares(dried.sieves, wet.sieves)
-    and dried.piles.size == wet.piles.size
-    and every at, pile in dried.piles {
-      pile.name == wet.piles[at].name
-        and pile.count == wet.piles[at].count
-        and is_dried_weight(pile.milligrams, wet.piles[at].milligrams, wet.moisture, dried.moisture)
-    }
 }

@@ -2,7 +2,7 @@
 // README.md, and only `compare` calls the library's code.
 import /coffee { appraise, appraise_with_dryer }
 import /src/compiler { compile }
-import /src/dryers { Drying }
+import /src/drying { Drying }
 import /src/fixtures { sample_of }
 import /src/plans { Outcome }
 import /src/samples { Sample }

@@ -1,7 +1,7 @@
 // Appraises wet lots at a station that has a dryer.
 import /coffee { Advice, Appraisal, appraise, appraise_with_dryer }
 import /src/compiler { compile }
-import /src/dryers { Drying }
+import /src/drying { Drying }
 import /src/fixtures { a_b, example_lot, mirador, picked_out, plan_at, sample_of, sieved_out }
 import /src/quotes { quote }
 import /src/samples { Sample }

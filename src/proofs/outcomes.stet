@@ -32,7 +32,7 @@ pub proof fn a_plan_adds_no_coffee(
     <= lot_grams * (10_000 - sample.moisture)
 
   dried = if plan.drying is some(drying) {
-    sample.dried_to(drying.moisture) else sample
+    dry(sample, drying.moisture) else sample
   } else {
     sample
   }

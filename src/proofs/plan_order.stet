@@ -22,8 +22,8 @@ pub proof fn planning_ignores_order(
       and standard.grades[rank].moisture is some(range)
       and one.moisture > range.wettest {
     drying_ignores_order(one, other, range.wettest)
-    a = one.dried_to(range.wettest) else return
-    b = other.dried_to(range.wettest) else return
+    a = dry(one, range.wettest) else return
+    b = dry(other, range.wettest) else return
     drying = station_dryer.drying(one, a, lot_grams)
     prove drying == station_dryer.drying(other, b, lot_grams)
     sorting_ignores_order(standard, rank, a, b, lot_grams - drying.lot_grams_lost, drying)

@@ -1,4 +1,4 @@
-// Why a sample, wet or dried, has the same beans whatever the order of its readings.
+// Why a sample has the same beans whatever the order of its readings.
 part of samples
 
 // **Any order.** The same readings make the same sample, apart from the order of its piles.
@@ -27,26 +27,4 @@ pub proof fn reading_ignores_order(
     permutation_sorted(one.sieves, other.sieves, (a, b) => a.screen > b.screen)
     same_items_are_a_permutation(one.piles, other.piles, pile => pile.name)
   }
-}
-
-pub proof fn drying_ignores_order(one: Sample, other: Sample, moisture: Share) {
-  require is_reordering(one, other) and moisture < one.moisture
-
-  claim match one.dried_to(moisture) {
-    some(a) => other.dried_to(moisture) is some(b) and is_reordering(a, b)
-    none => other.dried_to(moisture) is none
-  }
-
-  a = one.dried_to(moisture) else return
-  b = other.dried_to(moisture) else return
-  has_the_dried_piles(a, one, b, other)
-  has_the_dried_piles(b, other, a, one)
-  same_items_are_a_permutation(a.piles, b.piles, pile => pile.name)
-}
-
-proof fn has_the_dried_piles(a: Sample, one: Sample, b: Sample, other: Sample) {
-  require is_reordering(one, other) and a.moisture == b.moisture < one.moisture
-  require is_dried_from(a, one) and is_dried_from(b, other)
-
-  claim every pile in a.piles { b.piles.has(pile) }
 }
