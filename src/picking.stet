@@ -9,7 +9,7 @@ part proofs/pile_order
 
 import ./defects { Scope, Table }
 import ./proofs/lists { same_items_are_a_permutation }
-import ./samples { Pile, Sample, is_picked_from, is_reordering, max_count }
+import ./samples { Count, Pile, Sample, is_reordering, max_count }
 import ./standards { DefectLimit, satisfies_defects }
 
 // Returns what's left of the sample. There's always a way, since every defective bean could go.
@@ -89,6 +89,18 @@ pub spec fn is_picking_of(left: Sample, sample: Sample) -> Bool {
     and is_picked_from(left.piles, sample.piles)
 }
 
+// The piles are the same, none has more beans than it did, and each has lost weight in proportion.
+pub spec fn is_picked_from(kept: [Pile], piles: [Pile]) -> Bool {
+  kept.size == piles.size and every at in 0..piles.size { is_part_of(kept[at], piles[at]) }
+}
+
+spec fn is_part_of(kept: Pile, pile: Pile) -> Bool {
+  kept.name == pile.name
+    and kept.count <= pile.count
+    and kept.milligrams <= pile.milligrams
+    and (pile.count == 0 or kept.milligrams == pile.milligrams * kept.count / pile.count)
+}
+
 // Putting back this many beans of any one pile would break a limit.
 pub spec fn has_none_to_spare(
   beans: Int,
@@ -110,7 +122,7 @@ spec fn can_spare(
 ) -> Bool {
   count = left.piles[at].count + beans
   count <= sample.piles[at].count and every limit in limits {
-    satisfies_defects(left.with_pile(at, sample.piles[at].keeping(count)), limit, defects)
+    satisfies_defects(left.with_pile(at, keep_beans(sample.piles[at], count)), limit, defects)
   }
 }
 
@@ -129,7 +141,7 @@ fn pick_enough(sample: Sample, limits: [DefectLimit], defects: Table) -> Sample 
     broken =
       narrowest_first.first_where(limit => limit.excess_parts(left, defects) > 0) else return left
     (at, beans) = choose_beans(left, broken, broken.excess_parts(left, defects), defects)
-    smaller = sample.piles[at].keeping(left.piles[at].count - beans)
+    smaller = keep_beans(sample.piles[at], left.piles[at].count - beans)
     left = left.with_pile(at, smaller)
   }
 }
@@ -227,7 +239,7 @@ fn put_back(
     count = left.piles[at].count + beans
     if count > pile.count { continue }
 
-    fuller = left.with_pile(at, pile.keeping(count))
+    fuller = left.with_pile(at, keep_beans(pile, count))
     if heaviest is some(best) and best.milligrams() >= fuller.milligrams() { continue }
     if limits.all(limit => limit.excess_parts(fuller, defects) == 0) { heaviest = fuller }
   }
@@ -245,4 +257,14 @@ spec fn is_fuller(
   is_picking_of(fuller, sample)
     and fuller.piles.sum(pile => pile.count) > left.piles.sum(pile => pile.count)
     and every limit in limits { satisfies_defects(fuller, limit, defects) }
+}
+
+// Returns this many of the pile's beans, each of which is taken to have the average weight.
+fn keep_beans(pile: Pile, count: Count) -> Pile {
+  require count <= pile.count
+
+  claim result.count == count and is_part_of(result, pile)
+
+  milligrams = if count == 0 { 0 } else { pile.milligrams * count / pile.count }
+  Pile { name: pile.name, count, milligrams }
 }

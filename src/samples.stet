@@ -92,83 +92,18 @@ pub fn Sample.milligrams_held_by(self, screen: Screen) -> Int {
 }
 
 // The screens are the same, and none holds more than it did.
-pub spec fn holds_no_more_than(kept: [Sieve], sieves: [Sieve]) -> Bool {
-  kept.size == sieves.size and every at in 0..sieves.size {
-    kept[at].screen == sieves[at].screen and kept[at].milligrams <= sieves[at].milligrams
+pub spec fn holds_no_more_than(lighter: [Sieve], sieves: [Sieve]) -> Bool {
+  lighter.size == sieves.size and every at in 0..sieves.size {
+    lighter[at].screen == sieves[at].screen and lighter[at].milligrams <= sieves[at].milligrams
   }
 }
 
-// What goes from one screen, if the smallest beans go first until only `staying` is left.
-pub spec fn weight_taken(sieves: [Sieve], at: Int, staying: Int) -> Int {
-  holds = sieves[at].milligrams
-  min(max(sound_weight(sieves[..at]) + holds - staying, 0), holds)
-}
-
-// Returns the sample with only this weight of its sound beans, after the smallest are taken out.
-pub fn Sample.keeping_largest(self, milligrams: Int) -> Sample {
-  require 0 < milligrams <= @sound_milligrams()
-
-  claim result.moisture == @moisture and result.piles == @piles
-  claim holds_no_more_than(result.sieves, @sieves)
-  claim sound_weight(result.sieves) == milligrams
-  claim every at, sieve in @sieves {
-    result.sieves[at].milligrams == sieve.milligrams - weight_taken(@sieves, at, milligrams)
+proof fn lighter_screens_weigh_no_more(lighter: [Sieve], sieves: [Sieve]) {
+  about holds_no_more_than(lighter, sieves)
+  claim if holds_no_more_than(lighter, sieves) {
+    sound_weight(lighter) <= sound_weight(sieves)
+      and every screen: Int { held_weight(lighter, screen) <= held_weight(sieves, screen) }
   }
-
-  claim every screen: Int {
-    held_weight(result.sieves, screen) == min(held_weight(@sieves, screen), milligrams)
-  }
-
-  var kept = List<Sieve>(), room = milligrams
-  for at, sieve in @sieves {
-    invariant room == max(milligrams - sound_weight(@sieves[..at]), 0)
-    invariant every screen: Int {
-      held_weight(kept, screen) == min(held_weight(@sieves[..at], screen), milligrams)
-    }
-
-    // A screen that holds these beans also holds all that came before them.
-    prove every screen: Int {
-      if screen <= sieve.screen {
-        held_weight(@sieves[..at], screen) == sound_weight(@sieves[..at])
-      }
-    }
-
-    staying = min(sieve.milligrams, room)
-    kept.push(Sieve { screen: sieve.screen, milligrams: staying })
-    room -= staying
-  }
-
-  Sample { ..self, sieves: kept }
-}
-
-proof fn lighter_screens_weigh_no_more(kept: [Sieve], sieves: [Sieve]) {
-  about holds_no_more_than(kept, sieves)
-  claim if holds_no_more_than(kept, sieves) {
-    sound_weight(kept) <= sound_weight(sieves)
-      and every screen: Int { held_weight(kept, screen) <= held_weight(sieves, screen) }
-  }
-}
-
-// The piles are the same, none has more beans than it did, and each has lost weight in proportion.
-pub spec fn is_picked_from(kept: [Pile], piles: [Pile]) -> Bool {
-  kept.size == piles.size and every at in 0..piles.size { is_part_of(kept[at], piles[at]) }
-}
-
-pub spec fn is_part_of(kept: Pile, pile: Pile) -> Bool {
-  kept.name == pile.name
-    and kept.count <= pile.count
-    and kept.milligrams <= pile.milligrams
-    and (pile.count == 0 or kept.milligrams == pile.milligrams * kept.count / pile.count)
-}
-
-// Returns this many of the pile's beans, each of which is taken to have the average weight.
-pub fn Pile.keeping(self, count: Count) -> Pile {
-  require count <= @count
-
-  claim result.count == count and is_part_of(result, self)
-
-  milligrams = if count == 0 { 0 } else { @milligrams * count / @count }
-  Pile { name: @name, count, milligrams }
 }
 
 // Makes a sample of what drying or sieving leaves, which needs no checking as it runs.

@@ -1,7 +1,5 @@
 // Works out how much of the smallest beans to sieve out, to meet a grade's size limits.
-import ./samples {
-  Sample, Sieve, held_weight, holds_no_more_than, sound_weight, weight_taken, whole_share,
-}
+import ./samples { Sample, Sieve, held_weight, holds_no_more_than, sound_weight, whole_share }
 import ./standards { SizeLimit, satisfies_size }
 
 // The scale at a sorting bench reads to this many milligrams.
@@ -76,11 +74,54 @@ pub fn sieve(sample: Sample, limits: [SizeLimit]) -> Sample? {
   most = most_that_can_stay(sample, limits)
   if most == 0 { return none }
 
-  left = sample.keeping_largest(weight_after_rounding(sample, most))
-  spec least = sample.keeping_largest(most)
+  left = keep_largest(sample, weight_after_rounding(sample, most))
+  spec least = keep_largest(sample, most)
   prove is_least_sieving(least.sieves, sample.sieves, limits)
   prove is_rounded_from(left.sieves, least.sieves, sample.sieves)
   left
+}
+
+// Returns the sample with only this weight of its sound beans, after the smallest are taken out.
+fn keep_largest(sample: Sample, milligrams: Int) -> Sample {
+  require 0 < milligrams <= sample.sound_milligrams()
+
+  claim result.moisture == sample.moisture and result.piles == sample.piles
+  claim holds_no_more_than(result.sieves, sample.sieves)
+  claim sound_weight(result.sieves) == milligrams
+  claim every at, sieve in sample.sieves {
+    result.sieves[at].milligrams == sieve.milligrams - weight_taken(sample.sieves, at, milligrams)
+  }
+
+  claim every screen: Int {
+    held_weight(result.sieves, screen) == min(held_weight(sample.sieves, screen), milligrams)
+  }
+
+  var kept = List<Sieve>(), room = milligrams
+  for at, sieve in sample.sieves {
+    invariant room == max(milligrams - sound_weight(sample.sieves[..at]), 0)
+    invariant every screen: Int {
+      held_weight(kept, screen) == min(held_weight(sample.sieves[..at], screen), milligrams)
+    }
+
+    // A screen that holds these beans also holds all that came before them.
+    prove every screen: Int {
+      if screen <= sieve.screen {
+        held_weight(sample.sieves[..at], screen) == sound_weight(sample.sieves[..at])
+      }
+    }
+
+    staying = min(sieve.milligrams, room)
+    kept.push(Sieve { screen: sieve.screen, milligrams: staying })
+    room -= staying
+  }
+
+  Sample.of_beans(sample.moisture, kept, sample.piles)
+}
+
+// What goes from one screen, if the smallest beans go first until only `staying` is left.
+spec fn weight_taken(sieves: [Sieve], at: Int, staying: Int) -> Int {
+  holds = sieves[at].milligrams
+  min(max(sound_weight(sieves[..at]) + holds - staying, 0), holds)
 }
 
 // Returns the weight of sound beans that stays, if what goes from each screen is rounded up. The
@@ -150,7 +191,7 @@ pub proof fn sieving_ignores_the_piles(one: Sample, other: Sample, limits: [Size
 
   (most, other_most) = (most_that_can_stay(one, limits), most_that_can_stay(other, limits))
   if most == 0 { return }
-  prove is_good_sieving(one.keeping_largest(most).sieves, one.sieves, limits)
-  prove is_good_sieving(other.keeping_largest(other_most).sieves, one.sieves, limits)
+  prove is_good_sieving(keep_largest(one, most).sieves, one.sieves, limits)
+  prove is_good_sieving(keep_largest(other, other_most).sieves, one.sieves, limits)
   prove most == other_most
 }
