@@ -1,6 +1,6 @@
 // Grades a coffee sample by a buyer's standard, and works out whether drying or sorting the lot
 // would pay. C can call each `export fn` here and in the modules under src/.
-part src/proofs/appraisal_order
+part src/proofs/coffee
 
 import ./src/compiler { compile }
 import ./src/drying as dryers { Charge, Dryer }

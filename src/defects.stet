@@ -2,7 +2,7 @@
 //
 // Nothing here is rounded. A table splits a full defect into enough equal *parts* that every kind
 // of bean counts for a whole number of them: 15, if it has both thirds and fifths.
-part proofs/divisors
+part proofs/defects
 
 import ./samples { Pile, Sample, max_count, max_readings }
 

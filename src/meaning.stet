@@ -1,4 +1,6 @@
 // What a standard's statements mean together. The claims use this, and the code doesn't.
+part proofs/meaning
+
 import ./defects { Denominator, Kind, Table }
 import ./names { are_lookalikes }
 import ./standards { Grade, limits_every_group }
@@ -101,13 +103,6 @@ pub spec fn joins_unused_group(statements: [Statement], at: Int) -> Bool {
     and not any_limit_names(statements, group)
 }
 
-pub proof fn every_group_is_limited(defects: Table, grades: [Grade], statements: [Statement]) {
-  require is_as_written(defects, grades, statements)
-  require every at in 0..statements.size { not joins_unused_group(statements, at) }
-
-  claim limits_every_group(grades, defects)
-}
-
 pub spec fn any_limit_names(statements: [Statement], name: Str) -> Bool {
   any statement in statements {
     statement is :defect_limit(limit) and limit.scope == :named(name)
@@ -144,17 +139,6 @@ pub spec fn limits_last_grade(statements: [Statement]) -> Bool {
   any at, statement in statements {
     is_limit(statement) and rank_at(statements, at) == grades_in(statements) - 1
   }
-}
-
-pub proof fn last_grade_has_its_limits(defects: Table, grades: [Grade], statements: [Statement]) {
-  claim if is_as_written(defects, grades, statements) and grades.last() is some(last) {
-    last.has_limits() == limits_last_grade(statements)
-  }
-
-  last = grades.last() else return
-  prove if last.moisture is some(range) { imposes(last, :moisture(range)) }
-  prove if last.size_limits.first() is some(limit) { imposes(last, :size_limit(limit)) }
-  prove if last.defect_limits.first() is some(limit) { imposes(last, :defect_limit(limit)) }
 }
 
 // A name stands for one kind or one group, and the kinds have a common denominator that's allowed.

@@ -5,7 +5,7 @@
 //
 // Finding the lightest choice of all is a knapsack problem. This takes the beans that shed the most
 // defects for their weight, and then puts back any that turn out not to have been needed.
-part proofs/pile_order
+part proofs/picking
 
 import ./defects { Scope, Table }
 import ./proofs/lists { same_items_are_a_permutation }

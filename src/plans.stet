@@ -1,5 +1,5 @@
 // Plans the drying and sorting that would lift a lot to one grade.
-part proofs/outcomes, proofs/plan_order
+part proofs/plans
 
 import ./drying as dryers {
   Dryer, Drying, dry, drying_ignores_order, has_same_shares, is_right_drying,

@@ -1,4 +1,6 @@
 // What a buyer pays for a lot as it stands.
+part proofs/quotes
+
 import ./defects { FullDefects, is_total_of }
 import ./samples { Sample, is_reordering }
 import ./standards { PesosPerKg, Refusal, Standard, is_gradable, is_real_mismatch, satisfies }
@@ -94,21 +96,4 @@ pub fn offer_at(standard: Standard, rank: Size) -> Offer {
 
   grade = standard.grades[rank]
   Offer { rank, name: grade.name, price: grade.price }
-}
-
-pub proof fn a_quote_ignores_order(
-  a: Quote,
-  b: Quote,
-  standard: Standard,
-  one: Sample,
-  other: Sample,
-) {
-  require is_reordering(one, other) and a.lot_grams == b.lot_grams
-  require is_right_quote(a, standard, one) and is_right_quote(b, standard, other)
-
-  claim a.grade == b.grade and a.payment == b.payment
-
-  prove every grade in standard.grades {
-    satisfies(one, grade, standard.defects) == satisfies(other, grade, standard.defects)
-  }
 }

@@ -1,6 +1,6 @@
 // A sample as it lies on the station's table. The defective beans have been picked into a pile for
 // each kind, and the sound ones have been shaken through a stack of sieves.
-part samples/readings, samples/refusals, proofs/sample_order
+part samples/readings, samples/refusals, proofs/samples
 
 import ./proofs/lists { same_items_are_a_permutation }
 
@@ -95,14 +95,6 @@ pub fn Sample.milligrams_held_by(self, screen: Screen) -> Int {
 pub spec fn holds_no_more_than(lighter: [Sieve], sieves: [Sieve]) -> Bool {
   lighter.size == sieves.size and every at in 0..sieves.size {
     lighter[at].screen == sieves[at].screen and lighter[at].milligrams <= sieves[at].milligrams
-  }
-}
-
-proof fn lighter_screens_weigh_no_more(lighter: [Sieve], sieves: [Sieve]) {
-  about holds_no_more_than(lighter, sieves)
-  claim if holds_no_more_than(lighter, sieves) {
-    sound_weight(lighter) <= sound_weight(sieves)
-      and every screen: Int { held_weight(lighter, screen) <= held_weight(sieves, screen) }
   }
 }
 

@@ -1,4 +1,6 @@
 // Works out how much of the smallest beans to sieve out, to meet a grade's size limits.
+part proofs/sieving
+
 import ./samples { Sample, Sieve, held_weight, holds_no_more_than, sound_weight, whole_share }
 import ./standards { SizeLimit, satisfies_size }
 
@@ -180,18 +182,4 @@ spec fn is_most_that_can_stay(most: Int, sieves: [Sieve], limits: [SizeLimit]) -
     and every other: [Sieve] {
       if is_good_sieving(other, sieves, limits) { sound_weight(other) <= most }
     }
-}
-
-pub proof fn sieving_ignores_the_piles(one: Sample, other: Sample, limits: [SizeLimit]) {
-  require one.sieves == other.sieves
-
-  claim if sieve(one, limits) is some(a) and sieve(other, limits) is some(b) {
-    a.sieves == b.sieves
-  }
-
-  (most, other_most) = (most_that_can_stay(one, limits), most_that_can_stay(other, limits))
-  if most == 0 { return }
-  prove is_good_sieving(keep_largest(one, most).sieves, one.sieves, limits)
-  prove is_good_sieving(keep_largest(other, other_most).sieves, one.sieves, limits)
-  prove most == other_most
 }

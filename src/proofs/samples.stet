@@ -1,4 +1,4 @@
-// Why a sample has the same beans whatever the order of its readings.
+// Facts about the order of a sample's readings, and about its weights.
 part of samples
 
 // **Any order.** The same readings make the same sample, apart from the order of its piles.
@@ -26,5 +26,13 @@ pub proof fn reading_ignores_order(
     permutation_distinct(other.sieves, other_stack, sieve => sieve.screen)
     permutation_sorted(one.sieves, other.sieves, (a, b) => a.screen > b.screen)
     same_items_are_a_permutation(one.piles, other.piles, pile => pile.name)
+  }
+}
+
+proof fn lighter_screens_weigh_no_more(lighter: [Sieve], sieves: [Sieve]) {
+  about holds_no_more_than(lighter, sieves)
+  claim if holds_no_more_than(lighter, sieves) {
+    sound_weight(lighter) <= sound_weight(sieves)
+      and every screen: Int { held_weight(lighter, screen) <= held_weight(sieves, screen) }
   }
 }
