@@ -1,23 +1,11 @@
 // Grades a coffee sample by a buyer's standard, and works out whether drying or sorting the lot
 // would pay. C can call each `export fn` here and in the modules under src/.
-part src/proofs/coffee
-
-import ./src/compiler { compile }
-import ./src/drying as dryers { Charge, Dryer }
-import ./src/meaning { are_read_from, rank_at }
-import ./src/plans {
-  Outcome, Plan, a_plan_adds_no_coffee, are_alike, is_right_outcome, plan_for,
-  planning_ignores_order, spares_large_beans, what_is_left_is_gradable,
-}
-import ./src/quotes {
-  LotGrams, Offer, Quote, a_quote_ignores_order, is_offer_in, is_right_quote, is_right_refusal,
-  offer_at, quote,
-}
-import ./src/samples { Sample, is_reordering, whole_weight }
-import ./src/standards {
-  DefectLimit, Refusal, Standard, is_gradable, satisfies_defects, satisfies_size,
-}
-import ./src/statements { Statement }
+// proved.stet has the promises that span several calls.
+import ./src/drying { Charge, Dryer }
+import ./src/plans { Outcome, Plan, is_right_outcome, plan_for, spares_large_beans }
+import ./src/quotes { Offer, Quote, is_offer_in, is_right_quote, is_right_refusal, offer_at, quote }
+import ./src/samples { Sample }
+import ./src/standards { Refusal, Standard, is_gradable }
 
 // A panic would end the station's program.
 must not panic
@@ -133,40 +121,6 @@ fn plan_upgrades(
   Appraisal { quote: unsorted, upgrades, advice }
 }
 
-// **Plans work, honest loss, no missed grade, no needless sieving** and **advice pays.**
-spec fn is_right_appraisal(
-  appraisal: Appraisal,
-  standard: Standard,
-  sample: Sample,
-  lot_grams: Int,
-  sorting_cost: Int,
-  dryer: Dryer?,
-) -> Bool {
-  appraisal.quote.lot_grams == lot_grams
-    and is_right_quote(appraisal.quote, standard, sample)
-    and appraisal.upgrades.size == (appraisal.quote.grade?.rank else standard.grades.size)
-    and (every rank, upgrade in appraisal.upgrades {
-      upgrade.target.rank == rank
-        and is_offer_in(upgrade.target, standard)
-        and is_right_outcome(upgrade.outcome, standard, rank, sample, lot_grams, dryer)
-        and spares_large_beans(upgrade.outcome, sample, standard.grades[rank])
-    })
-    and is_best_advice(appraisal.advice, appraisal.upgrades, appraisal.quote.payment, sorting_cost)
-}
-
-// Each upgrade has just the outcome that `plan_for` gives.
-spec fn has_the_plans(
-  appraisal: Appraisal,
-  standard: Standard,
-  sample: Sample,
-  dryer: Dryer?,
-) -> Bool {
-  appraisal.upgrades.size <= standard.grades.size and every rank, upgrade in appraisal.upgrades {
-    plan_for(standard, rank, sample, appraisal.quote.lot_grams, dryer) returns _
-      and upgrade.outcome == plan_for(standard, rank, sample, appraisal.quote.lot_grams, dryer)
-  }
-}
-
 fn advise(upgrades: [Upgrade], unsorted: Quote, sorting_cost: Int) -> Advice? {
   require sorting_cost >= 0
 
@@ -188,9 +142,43 @@ fn advise(upgrades: [Upgrade], unsorted: Quote, sorting_cost: Int) -> Advice? {
   best
 }
 
+// **Plans work, honest loss, no missed grade, no needless sieving** and **advice pays.**
+pub spec fn is_right_appraisal(
+  appraisal: Appraisal,
+  standard: Standard,
+  sample: Sample,
+  lot_grams: Int,
+  sorting_cost: Int,
+  dryer: Dryer?,
+) -> Bool {
+  appraisal.quote.lot_grams == lot_grams
+    and is_right_quote(appraisal.quote, standard, sample)
+    and appraisal.upgrades.size == (appraisal.quote.grade?.rank else standard.grades.size)
+    and (every rank, upgrade in appraisal.upgrades {
+      upgrade.target.rank == rank
+        and is_offer_in(upgrade.target, standard)
+        and is_right_outcome(upgrade.outcome, standard, rank, sample, lot_grams, dryer)
+        and spares_large_beans(upgrade.outcome, sample, standard.grades[rank])
+    })
+    and is_best_advice(appraisal.advice, appraisal.upgrades, appraisal.quote.payment, sorting_cost)
+}
+
+// Each upgrade has just the outcome that `plan_for` gives.
+pub spec fn has_the_plans(
+  appraisal: Appraisal,
+  standard: Standard,
+  sample: Sample,
+  dryer: Dryer?,
+) -> Bool {
+  appraisal.upgrades.size <= standard.grades.size and every rank, upgrade in appraisal.upgrades {
+    plan_for(standard, rank, sample, appraisal.quote.lot_grams, dryer) returns _
+      and upgrade.outcome == plan_for(standard, rank, sample, appraisal.quote.lot_grams, dryer)
+  }
+}
+
 // The advised plan leaves more money than the lot is paid as it stands, and no other plan leaves
 // more than it does. If there's no advice, no plan leaves more than that payment.
-spec fn is_best_advice(
+pub spec fn is_best_advice(
   advice: Advice?,
   upgrades: [Upgrade],
   payment: Int,
@@ -220,155 +208,4 @@ spec fn money_left(plan: Plan, sorting_cost: Int) -> Int {
   plan.quote.payment
     - (if plan.drying is some(drying) { drying.cost } else { 0 })
     - (if plan.takes_beans_out { sorting_cost } else { 0 })
-}
-
-// **Plans work.** A grower who follows any plan and comes back to the station isn't turned away,
-// and gets the grade and the payment that were promised. If it was the advised plan, they're better
-// off.
-pub proof fn coming_back_is_as_promised(
-  standard: Standard,
-  sample: Sample,
-  lot_grams: Int,
-  sorting_cost: Int,
-  at: Size,
-) {
-  claim if appraise(standard, sample, lot_grams, sorting_cost) returns before
-      and before.upgrades.get(at) is some(upgrade)
-      and upgrade.outcome is :planned(plan) {
-    quote(standard, plan.remaining, lot_grams - plan.lot_grams_lost) returns again
-      and (again.grade is some(grade) and grade.rank <= upgrade.target.rank)
-      and again.payment == plan.quote.payment
-      and (before.advice?.upgrade != at or again.payment - sorting_cost > before.quote.payment)
-  }
-
-  // Without this step, the proof takes a long search.
-  if appraise(standard, sample, lot_grams, sorting_cost) returns before
-      and before.upgrades.get(at)?.outcome is some(:planned(plan)) {
-    what_is_left_is_gradable(plan, standard, at, sample, lot_grams, none)
-  }
-}
-
-// A grower who dries and sorts as any plan says, and comes back to the station, is treated fairly.
-pub proof fn coming_back_dried_is_as_promised(
-  standard: Standard,
-  sample: Sample,
-  lot_grams: LotGrams,
-  sorting_cost: Int,
-  fee: Charge,
-  price: Charge,
-  at: Size,
-  plan: Plan,
-) {
-  require appraise_with_dryer(standard, sample, lot_grams, sorting_cost, fee, price) returns before
-    and before.upgrades.get(at)?.outcome == :planned(plan)
-
-  // **Plans work.**
-  claim quote(standard, plan.remaining, lot_grams - plan.lot_grams_lost) returns again
-    and (again.grade is some(grade) and grade.rank <= at)
-    and again.payment == plan.quote.payment
-
-  // **Only water.** The coffee is no wetter, and there's no more of it once its water is left out.
-  claim plan.remaining.moisture <= sample.moisture
-  claim plan.quote.lot_grams * (10_000 - plan.remaining.moisture)
-    <= lot_grams * (10_000 - sample.moisture)
-
-  // **Honest loss.**
-  claim plan.quote.lot_grams + plan.lot_grams_lost == lot_grams
-  claim whole_weight(plan.remaining) + plan.sample_milligrams_lost == whole_weight(sample)
-
-  dryer = Dryer { fee, water_price: price }
-  a_plan_adds_no_coffee(plan, standard, at, sample, lot_grams, dryer)
-  what_is_left_is_gradable(plan, standard, at, sample, lot_grams, dryer)
-}
-
-// **Any order.** A grower is paid and advised the same, whichever defect the clerk enters first.
-pub proof fn the_order_of_defects_changes_nothing(
-  standard: Standard,
-  one: Sample,
-  other: Sample,
-  lot_grams: Int,
-  sorting_cost: Int,
-  fee: Int,
-  price: Int,
-) {
-  require is_reordering(one, other)
-
-  claim if appraise(standard, one, lot_grams, sorting_cost) returns a
-      and appraise(standard, other, lot_grams, sorting_cost) returns b {
-    say_the_same(a, b)
-  }
-
-  claim if appraise_with_dryer(standard, one, lot_grams, sorting_cost, fee, price) returns a
-      and appraise_with_dryer(standard, other, lot_grams, sorting_cost, fee, price) returns b {
-    say_the_same(a, b)
-  }
-
-  // One is refused only if the other is.
-  claim is_gradable(one, standard) == is_gradable(other, standard)
-
-  if appraise(standard, one, lot_grams, sorting_cost) returns a
-      and appraise(standard, other, lot_grams, sorting_cost) returns b {
-    upgrades_ignore_order(a, b, standard, one, other, lot_grams, sorting_cost, none)
-  }
-
-  if appraise_with_dryer(standard, one, lot_grams, sorting_cost, fee, price) returns a
-      and appraise_with_dryer(standard, other, lot_grams, sorting_cost, fee, price) returns b {
-    upgrades_ignore_order(a, b, standard, one, other, lot_grams, sorting_cost, Dryer {
-      fee,
-      water_price: price,
-    })
-  }
-}
-
-spec fn say_the_same(a: Appraisal, b: Appraisal) -> Bool {
-  a.quote.grade == b.quote.grade
-    and a.quote.payment == b.quote.payment
-    and a.advice == b.advice
-    and a.upgrades.size == b.upgrades.size
-    and every rank, upgrade in a.upgrades { are_alike(upgrade.outcome, b.upgrades[rank].outcome) }
-}
-
-// **The pan.** By any standard, a clerk who forgets the pan can't make the buyer pay too much.
-pub proof fn a_forgotten_pan_never_pays_more(
-  standard: Standard,
-  sample: Sample,
-  entered: Sample,
-  lot_grams: Int,
-) {
-  require entered.moisture == sample.moisture and entered.piles == sample.piles
-  require entered.sieves == sample.sieves.filter(sieve => sieve.screen != 0)
-
-  claim if quote(standard, entered, lot_grams) returns paid {
-    quote(standard, sample, lot_grams) returns due and paid.payment <= due.payment
-  }
-
-  // The sample seems lighter than it is, so it's allowed no more defects.
-  prove whole_weight(entered) <= whole_weight(sample)
-  prove every limit: DefectLimit {
-    if satisfies_defects(entered, limit, standard.defects) {
-      satisfies_defects(sample, limit, standard.defects)
-    }
-  }
-}
-
-// From a standard's text to the ticket: a buyer never pays for a grade if the sample breaks a limit
-// that's written below that grade's name.
-pub proof fn every_written_limit_is_met(source: [u8], sample: Sample, lot_grams: Int) {
-  claim if compile(source) returns standard
-      and quote(standard, sample, lot_grams) returns quoted
-      and quoted.grade is some(grade) {
-    any statements: [Statement] {
-      are_read_from(statements, source.parts('\n')) and every at, statement in statements {
-        if rank_at(statements, at) == grade.rank {
-          match statement {
-            :grade(name, price) => grade.name == name and quoted.payment == lot_grams * price / 1000
-            :moisture(range) => range.driest <= sample.moisture <= range.wettest
-            :size_limit(limit) => satisfies_size(sample.sieves, limit)
-            :defect_limit(limit) => satisfies_defects(sample, limit, standard.defects)
-            :blank | :defect(_, _) => true
-          }
-        }
-      }
-    }
-  }
 }

@@ -85,7 +85,7 @@ pub fn sieve(sample: Sample, limits: [SizeLimit]) -> Sample? {
 
 // Returns the sample with only this weight of its sound beans, after the smallest are taken out.
 fn keep_largest(sample: Sample, milligrams: Int) -> Sample {
-  require 0 < milligrams <= sample.sound_milligrams()
+  proved require 0 < milligrams <= sample.sound_milligrams()
 
   claim result.moisture == sample.moisture and result.piles == sample.piles
   claim holds_no_more_than(result.sieves, sample.sieves)

@@ -1,8 +1,7 @@
 // What the lines of a standard mean, as README.md gives it. The claims use this, and the code
 // doesn't.
 import ./numbers { says_fraction, says_share, whole_in }
-import ./samples { Sieve, sound_weight }
-import ./standards { DefectLimit, SizeLimit, satisfies_size }
+import ./standards { DefectLimit, SizeLimit }
 import ./statements { Statement }
 
 // **As written.** The line is one of the ways to write this statement.
@@ -70,14 +69,7 @@ spec fn says_size_limit(words: [[u8]], limit: SizeLimit) -> Bool {
 }
 
 // The share that may pass through a limit's screen.
-spec fn most_under(limit: SizeLimit) -> Int { 10_000 - limit.least_held }
-
-// A limit that's written with `under screen` does limit the weight that passes through.
-pub proof fn under_screen_limits_the_small_beans(sieves: [Sieve], limit: SizeLimit) {
-  spec small = sieves.sum(sieve => if sieve.screen < limit.screen { sieve.milligrams } else { 0 })
-  claim satisfies_size(sieves, limit)
-    == (small * 10_000 <= most_under(limit) * sound_weight(sieves))
-}
+pub spec fn most_under(limit: SizeLimit) -> Int { 10_000 - limit.least_held }
 
 spec fn says_defect_limit(words: [[u8]], limit: DefectLimit) -> Bool {
   match limit.scope {

@@ -1,5 +1,5 @@
 // Why an appraisal doesn't depend on the order of the sample's piles.
-part of coffee
+part of proved
 
 proof fn upgrades_ignore_order(
   a: Appraisal,
