@@ -5,7 +5,7 @@ import ./coffee {
   Appraisal, appraise, appraise_with_dryer, has_the_plans, is_best_advice, is_right_appraisal,
 }
 import ./src/compiler { compile }
-import ./src/drying { Charge, Dryer }
+import ./src/drying { Dryer }
 import ./src/meaning { are_read_from, rank_at }
 import ./src/plans {
   Plan, a_plan_adds_no_coffee, are_alike, planning_ignores_order, what_is_left_is_gradable,
@@ -22,50 +22,37 @@ import ./src/standards {
 import ./src/statements { Statement }
 import ./src/wording { most_under }
 
-// **Plans work.** A grower who follows any plan and comes back to the station isn't turned away,
-// and gets the grade and the payment that were promised. If it was the advised plan, they're better
-// off.
+// A grower who follows any plan, from either call, and comes back to the station is treated fairly.
 pub proof fn coming_back_is_as_promised(
   standard: Standard,
   sample: Sample,
   lot_grams: Int,
   sorting_cost: Int,
-  at: Size,
-) {
-  claim if appraise(standard, sample, lot_grams, sorting_cost) returns before
-      and before.upgrades.get(at) is some(upgrade)
-      and upgrade.outcome is :planned(plan) {
-    quote(standard, plan.remaining, lot_grams - plan.lot_grams_lost) returns again
-      and (again.grade is some(grade) and grade.rank <= upgrade.target.rank)
-      and again.payment == plan.quote.payment
-      and (before.advice?.upgrade != at or again.payment - sorting_cost > before.quote.payment)
-  }
-
-  // Without this step, the proof takes a long search.
-  if appraise(standard, sample, lot_grams, sorting_cost) returns before
-      and before.upgrades.get(at)?.outcome is some(:planned(plan)) {
-    what_is_left_is_gradable(plan, standard, at, sample, lot_grams, none)
-  }
-}
-
-// A grower who dries and sorts as any plan says, and comes back to the station, is treated fairly.
-pub proof fn coming_back_dried_is_as_promised(
-  standard: Standard,
-  sample: Sample,
-  lot_grams: LotGrams,
-  sorting_cost: Int,
-  fee: Charge,
-  price: Charge,
+  dryer: Dryer?,
+  before: Appraisal,
   at: Size,
   plan: Plan,
 ) {
-  require appraise_with_dryer(standard, sample, lot_grams, sorting_cost, fee, price) returns before
-    and before.upgrades.get(at)?.outcome == :planned(plan)
+  require match dryer {
+    none => appraise(standard, sample, lot_grams, sorting_cost) returns given and given == before
+    some(Dryer { fee, water_price }) => appraise_with_dryer(
+      standard, sample, lot_grams, sorting_cost, fee, water_price,
+    ) returns given and given == before
+  }
 
-  // **Plans work.**
+  require before.upgrades.get(at)?.outcome == :planned(plan)
+
+  // **Plans work.** They aren't turned away, and get the grade and the payment that were promised.
   claim quote(standard, plan.remaining, lot_grams - plan.lot_grams_lost) returns again
-    and (again.grade is some(grade) and grade.rank <= at)
+    and (again.grade is some(grade) and grade.rank <= at == before.upgrades[at].target.rank)
     and again.payment == plan.quote.payment
+
+  // **Advice pays.** If it was the advised plan, they're better off.
+  claim if before.advice?.upgrade == at {
+    only_dries = dryer is not none and not plan.takes_beans_out
+    costs = (plan.drying?.cost else 0) + (if only_dries { 0 } else { sorting_cost })
+    plan.quote.payment - costs > before.quote.payment
+  }
 
   // **Only water.** The coffee is no wetter, and there's no more of it once its water is left out.
   claim plan.remaining.moisture <= sample.moisture
@@ -76,8 +63,9 @@ pub proof fn coming_back_dried_is_as_promised(
   claim plan.quote.lot_grams + plan.lot_grams_lost == lot_grams
   claim whole_weight(plan.remaining) + plan.sample_milligrams_lost == whole_weight(sample)
 
-  dryer = Dryer { fee, water_price: price }
   a_plan_adds_no_coffee(plan, standard, at, sample, lot_grams, dryer)
+
+  // Without this step, the proof takes a long search.
   what_is_left_is_gradable(plan, standard, at, sample, lot_grams, dryer)
 }
 
