@@ -109,7 +109,6 @@ fn plan_upgrades(
   proved require sorting_cost >= 0 and is_right_quote(unsorted, standard, sample)
 
   claim is_right_appraisal(result, standard, sample, old unsorted.lot_grams, sorting_cost, dryer)
-  claim has_the_plans(result, standard, sample, dryer)
 
   better_grades = unsorted.grade?.rank else standard.grades.size
   upgrades = List.filled_by(better_grades, rank => Upgrade {
@@ -161,19 +160,6 @@ pub spec fn is_right_appraisal(
         and spares_large_beans(upgrade.outcome, sample, standard.grades[rank])
     })
     and is_best_advice(appraisal.advice, appraisal.upgrades, appraisal.quote.payment, sorting_cost)
-}
-
-// Each upgrade has just the outcome that `plan_for` gives.
-pub spec fn has_the_plans(
-  appraisal: Appraisal,
-  standard: Standard,
-  sample: Sample,
-  dryer: Dryer?,
-) -> Bool {
-  appraisal.upgrades.size <= standard.grades.size and every rank, upgrade in appraisal.upgrades {
-    plan_for(standard, rank, sample, appraisal.quote.lot_grams, dryer) returns _
-      and upgrade.outcome == plan_for(standard, rank, sample, appraisal.quote.lot_grams, dryer)
-  }
 }
 
 // The advised plan leaves more money than the lot is paid as it stands, and no other plan leaves

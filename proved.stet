@@ -1,14 +1,13 @@
 // What growers and buyers are promised, where that's more than one function's claims can say.
 part src/proofs/proved
 
-import ./coffee {
-  Appraisal, appraise, appraise_with_dryer, has_the_plans, is_best_advice, is_right_appraisal,
-}
+import ./coffee { Appraisal, appraise, appraise_with_dryer, is_best_advice, is_right_appraisal }
 import ./src/compiler { compile }
 import ./src/drying { Dryer }
 import ./src/meaning { are_read_from, rank_at }
 import ./src/plans {
-  Plan, a_plan_adds_no_coffee, are_alike, planning_ignores_order, what_is_left_is_gradable,
+  Plan, a_plan_adds_no_coffee, are_alike, plan_for, planning_ignores_order,
+  what_is_left_is_gradable,
 }
 import ./src/proofs/lists { same_items_are_a_permutation }
 import ./src/quotes { LotGrams, a_quote_ignores_order, quote }

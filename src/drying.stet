@@ -50,7 +50,12 @@ pub fn dry(sample: Sample, moisture: Share) -> Sample? {
     dried.moisture == moisture
       and is_dried_from(dried, sample)
       and whole_weight(dried) <= whole_weight(sample)
-      and dried.sieves == scale_sieves(sample.sieves, sound_weight(dried.sieves))
+  }
+
+  // This only repeats the code. `drying_ignores_order` needs it, to know that the piles have no say
+  // in what the dried screens hold.
+  claim if result is some(dried) {
+    dried.sieves == scale_sieves(sample.sieves, sound_weight(dried.sieves))
   }
 
   sound = dried_weight(sample.sound_milligrams(), sample.moisture, moisture)

@@ -19,7 +19,7 @@ pub fn pick(sample: Sample, limits: [DefectLimit], defects: Table) -> Sample {
   claim has_none_to_spare(1, result, sample, limits, defects)
   claim if every limit in limits { satisfies_defects(sample, limit, defects) } { result == sample }
 
-  // **Any order.**
+  // This only repeats the code. `picking_ignores_order` needs it, to compare two calls.
   claim is_reordering(result, pick_in_order(in_picking_order(sample, defects), limits, defects))
 
   // A tie goes to the first pile, so the piles are put in an order that the clerk has no say in.

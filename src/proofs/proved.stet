@@ -28,6 +28,20 @@ proof fn upgrades_ignore_order(
   advice_ignores_order(a, b, a.quote.payment, sorting_cost)
 }
 
+// Each upgrade has just the outcome that `plan_for` gives. That only repeats the code, but
+// `upgrades_ignore_order` needs it, since more than one picking can be a right outcome.
+spec fn has_the_plans(
+  appraisal: Appraisal,
+  standard: Standard,
+  sample: Sample,
+  dryer: Dryer?,
+) -> Bool {
+  appraisal.upgrades.size <= standard.grades.size and every rank, upgrade in appraisal.upgrades {
+    plan_for(standard, rank, sample, appraisal.quote.lot_grams, dryer) returns _
+      and upgrade.outcome == plan_for(standard, rank, sample, appraisal.quote.lot_grams, dryer)
+  }
+}
+
 proof fn advice_ignores_order(a: Appraisal, b: Appraisal, payment: Int, sorting_cost: Int) {
   require a.upgrades.size == b.upgrades.size
   require every rank, upgrade in a.upgrades { are_alike(upgrade.outcome, b.upgrades[rank].outcome) }
