@@ -129,7 +129,7 @@ spec fn weight_taken(sieves: [Sieve], at: Int, staying: Int) -> Int {
 // Returns the weight of sound beans that stays, if what goes from each screen is rounded up. The
 // smallest beans go first, so only one screen can lose a part of what it holds.
 fn weight_after_rounding(sample: Sample, most: Int) -> Int {
-  require 0 < most <= sample.sound_milligrams()
+  proved require 0 < most <= sample.sound_milligrams()
 
   claim most - 100 < result <= most
   claim every at, reading in sample.sieves {
