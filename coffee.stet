@@ -1,6 +1,7 @@
 // Grades a coffee sample by a buyer's standard, and works out whether drying or sorting the lot
 // would pay. C can call each `export fn` here and in the modules under src/.
 // proved.stet has the promises that span several calls.
+import ./src/compiler  // Nothing here calls it, but C only gets the modules that this file imports.
 import ./src/drying { Charge, Dryer }
 import ./src/plans { Outcome, Plan, is_right_outcome, plan_for, spares_large_beans }
 import ./src/quotes { Offer, Quote, is_offer_in, is_right_quote, is_right_refusal, offer_at, quote }
