@@ -1,9 +1,9 @@
 // Compiles the text of a buyer's standard. README.md describes the language.
 import ./defects { Kind, Table, is_name_in, max_denominator }
 import ./meaning {
-  are_good_lines, are_in_order, are_read_from, declares_lookalike, every_group_is_limited, imposes,
-  any_limit_names, has_unused_group, has_written_defects, may_declare, is_as_written,
-  joins_unused_group, last_grade_has_its_limits, may_follow, names_a_grade,
+  any_limit_names, are_good_lines, are_in_order, are_read_from, declares_lookalike,
+  every_group_is_limited, has_unused_group, has_written_defects, imposes, is_as_written,
+  joins_unused_group, last_grade_has_its_limits, may_declare, may_follow, names_a_grade,
 }
 import ./names { LookIndex, are_lookalikes }
 import ./standards {

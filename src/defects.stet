@@ -4,7 +4,7 @@
 // of bean counts for a whole number of them: 15, if it has both thirds and fifths.
 part proofs/defects
 
-import ./samples { Pile, Sample, max_count, max_readings }
+import ./samples { Sample, max_count, max_readings }
 
 // With these limits, the parts in any sample fit in 64 bits.
 pub const max_numerator = 100_000

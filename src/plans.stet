@@ -1,15 +1,12 @@
 // Plans the drying and sorting that would lift a lot to one grade.
 part proofs/plans
 
-import ./drying as dryers {
-  Dryer, Drying, dry, drying_ignores_order, has_same_shares, is_right_drying,
-}
+import ./drying { Dryer, Drying, dry, drying_ignores_order, has_same_shares, is_right_drying }
 import ./picking { has_none_to_spare, is_picked_from, pick, picking_ignores_order }
 import ./proofs/lists { same_items_are_a_permutation }
 import ./quotes { LotGrams, Quote, a_quote_ignores_order, is_right_quote, quote_checked_lot }
 import ./samples {
-  Sample, Sieve, SieveReading, held_weight, is_reordering, holds_no_more_than, sound_weight,
-  whole_weight,
+  Sample, Sieve, SieveReading, holds_no_more_than, is_reordering, sound_weight, whole_weight,
 }
 import ./sieving {
   is_good_sieving, is_rounded_sieving, lacks_large_beans, sieve, sieving_ignores_the_piles,

@@ -18,7 +18,7 @@ test "the example lot's losses, payments and advice follow from the rounded amou
 
   excelso = plan_at(appraisal, 1)
   expect sieved_out(excelso) == [0, 0, 0, 4_000] and excelso.remaining.sieves[3].milligrams == 5_000
-  expect excelso.pick_out.map(out => out.count) == [6, 2, 1, 0, 0, 0]
+  expect picked_out(excelso) == [6, 2, 1, 0, 0, 0]
   expect excelso.sample_milligrams_lost == 5_740 and excelso.lot_grams_lost == 8_200
   expect excelso.quote.payment == 11_065_500
 }
