@@ -85,7 +85,6 @@ pub proof fn reading_ignores_order(
     is_reordering(one, other)
   }
 
-  permutation_distinct(sieves, other_sieves, sieve => sieve.screen)
   if Sample.new(moisture, sieves, defects) returns one
       and Sample.new(moisture, other_sieves, other_defects) returns other {
     the_stack_ignores_order(one, other, sieves, other_sieves)

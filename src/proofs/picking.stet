@@ -47,6 +47,7 @@ pub proof fn picking_ignores_order(
   (a, b) = (in_picking_order(one, defects), in_picking_order(other, defects))
   prove a == b
 
+  // Each answer is then a reordering of the same picking.
   left = pick_in_order(a, limits, defects)
   (from_one, from_other) = (pick(one, limits, defects), pick(other, limits, defects))
   prove is_reordering(from_one, left) and is_reordering(from_other, left)

@@ -24,6 +24,5 @@ pub proof fn the_stack_ignores_order(
 
   (stack, other_stack) = (check_sieves(sieves), check_sieves(other_sieves))
   same_items_are_a_permutation(stack, other_stack, sieve => sieve.screen)
-  permutation_distinct(other.sieves, other_stack, sieve => sieve.screen)
   permutation_sorted(one.sieves, other.sieves, (a, b) => a.screen > b.screen)
 }
